@@ -1,0 +1,23 @@
+# Notes
+
+## Open questions
+
+1. **Should a story that quotes a header be written out?** A story whose text has something shaped
+   like a whole header (`byn0178 2 pol 195`, or by chance `MH370 3 Mar 2014`) can be, byte for byte,
+   two stories that lost the control characters between them. So can one with a time stamp
+   (`071045 GMT jan 91`) that more text follows. Rules 1 and 2 disagree here. We let rule 1 win, and
+   set the story aside. A message number alone, as in "corrects byn0178", does no harm.
+2. **Does the line lose more than control characters?** SPEC.md names only those. If it drops a
+   whole run of bytes, from inside one story to inside a later one, what's left is a well-formed
+   message, and it's written out. Word counts are estimates and message numbers may skip, so we
+   don't set a story aside on the word of either.
+
+## Rules that must always hold
+
+1. Text from two stories is never joined, whichever control characters were lost.
+2. An intact story comes through whole, whatever damage is before or after it.
+3. A story that's written out has all of its text, and its own priority, category and keywords.
+   If that's uncertain, it's set aside.
+4. Nothing vanishes. Every byte is in one story, in one damaged fragment whose position is
+   reported, or in the idle filler between messages.
+5. No feed crashes or hangs the command, and nothing in a feed can pose as the command's own output.
