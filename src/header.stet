@@ -1,0 +1,126 @@
+// A message's header, which is two lines:
+//
+//     byn0178 2 pol 195 optional information
+//     Bonn-Budget
+//
+// The first has the source, message number, priority, category and word count, and the second has
+// the keywords.
+import ./wire
+
+pub type Priority = Int where 1 <= it <= 6  // 1 is the most urgent.
+
+pub data Header {
+  source: Text,
+  number: Text,  // This is text so that it keeps its leading zeros.
+  priority: Priority,
+  category: Text,
+  word_count: Int,
+  information: Text,
+  keywords: Text,
+}
+
+const line_ends = ascii_set("\r\n")
+
+// The positions just after the fields that open a header.
+data FieldEnds { source: Size, number: Size, category: Size, word_count: Size }
+
+// Takes up to `most` letters, and returns where they end.
+fn letters_end(bytes: [u8], at: Size, most: Size) -> Size {
+  var end = at
+  while end < bytes.size and end - at < most and bytes[end].is_letter() { end += 1 }
+  end
+}
+
+// Takes up to `most` digits, and returns where they end.
+fn digits_end(bytes: [u8], at: Size, most: Size) -> Size {
+  var end = at
+  while end < bytes.size and end - at < most and bytes[end].is_digit() { end += 1 }
+  end
+}
+
+fn field_ends(bytes: [u8], at: Size) -> FieldEnds? {
+  source = letters_end(bytes, at, 3)
+  if source == at { return none }
+
+  number = digits_end(bytes, source, 4)
+  if number - source < 3 { return none }
+
+  if bytes.slice(number, number + 3) is not some([' ', '0'..='9', ' ']) { return none }
+  category = letters_end(bytes, number + 3, 3)
+  if category == number + 3 or bytes.get(category) != ' ' { return none }
+
+  word_count = digits_end(bytes, category + 1, 4)
+  if word_count == category + 1 { return none }
+
+  FieldEnds { source, number, category, word_count }
+}
+
+// Whether the fields that open a header are at this position. They hold no control character, so
+// this still finds a header when all of those were lost. It accepts any digit as the priority,
+// since a message that we can't read is still another message.
+pub fn starts_at(bytes: [u8], at: Size) -> Bool {
+  claim result == is_shaped_like_header(bytes, at)
+
+  field_ends(bytes, at) is not none
+}
+
+// What every header begins with: a source of 1 to 3 letters, a number of 3 or 4 digits, and then,
+// each after a space, a digit, a category of 1 to 3 letters, and the first digit of a word count.
+pub spec fn is_shaped_like_header(bytes: [u8], at: Int) -> Bool {
+  has_source(bytes, at, 1) or has_source(bytes, at, 2) or has_source(bytes, at, 3)
+}
+
+spec fn has_source(bytes: [u8], at: Int, size: Int) -> Bool {
+  are_letters(bytes, at, size)
+    and (has_number(bytes, at + size, 3) or has_number(bytes, at + size, 4))
+}
+
+spec fn has_number(bytes: [u8], at: Int, size: Int) -> Bool {
+  end = at + size
+  are_digits(bytes, at, size)
+    and is_space(bytes, end)
+    and are_digits(bytes, end + 1, 1)
+    and is_space(bytes, end + 2)
+    and (has_category(bytes, end + 3, 1)
+      or has_category(bytes, end + 3, 2)
+      or has_category(bytes, end + 3, 3))
+}
+
+spec fn has_category(bytes: [u8], at: Int, size: Int) -> Bool {
+  are_letters(bytes, at, size)
+    and is_space(bytes, at + size)
+    and are_digits(bytes, at + size + 1, 1)
+}
+
+spec fn are_letters(bytes: [u8], at: Int, count: Int) -> Bool {
+  0 <= at <= bytes.size - count and every i in at..at + count { bytes[i].is_letter() }
+}
+
+spec fn are_digits(bytes: [u8], at: Int, count: Int) -> Bool {
+  0 <= at <= bytes.size - count and every i in at..at + count { bytes[i].is_digit() }
+}
+
+spec fn is_space(bytes: [u8], at: Int) -> Bool { 0 <= at < bytes.size and bytes[at] == ' ' }
+
+// Reads the bytes between SOH and STX. A line may have lost its CR or its LF. If the first line
+// lost both, nothing says where the keywords begin, so there's no header.
+pub fn parse(bytes: [u8]) -> Header? {
+  (first_line, after) = bytes.cut_in(line_ends)
+  keywords = (try after).trim()
+  has_keyword_line = not keywords.is_empty() or bytes.count(byte => byte == '\n') >= 2
+  if not has_keyword_line or keywords.find_in(line_ends) is not none { return none }
+
+  ends = try field_ends(first_line, 0)
+  information = first_line[ends.word_count..]
+  if not (information.is_empty() or information.starts_with(" ")) { return none }
+
+  Header {
+    source: wire.decode(first_line[..ends.source]),
+    number: wire.decode(first_line[ends.source..ends.number]),
+    priority: try Priority.of(try first_line[ends.number + 1].to_digit(10)),
+    category: wire.decode(first_line[ends.number + 3..ends.category]),
+    word_count: try first_line[ends.category + 1..ends.word_count].parse_digits(10),
+    information: wire.decode(information.trim()),
+    keywords: wire.decode(keywords),
+  }
+}

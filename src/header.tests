@@ -1,0 +1,63 @@
+test "every field is read" {
+  expect parse("byn0178 2 pol 195 second lead\r\nBonn-Budget\r\n") == Header {
+    source: "byn",
+    number: "0178",
+    priority: 2,
+    category: "pol",
+    word_count: 195,
+    information: "second lead",
+    keywords: "Bonn-Budget",
+  }
+}
+
+test "the fields may be as short as the format allows" {
+  expect parse("a001 6 i 0\r\n\r\n") == Header {
+    source: "a",
+    number: "001",
+    priority: 6,
+    category: "i",
+    word_count: 0,
+    information: "",
+    keywords: "",
+  }
+}
+
+test "a line may end with CR, LF or both, and the last needs neither" {
+  first = each("\r\n", "\r", "\n", "\r\r\n")
+  second = each("\r\n", "\r", "\n", "")
+  expect parse("byn0178 2 pol 195{first}Bonn Budget{second}")?.keywords == "Bonn Budget"
+}
+
+test "keywords that ran into the first line aren't guessed at" {
+  line = each("195Bonn", "195 Bonn", "195 second leadBonn", "1911")
+  expect parse("byn0178 2 pol {line}\r\n") is none
+}
+
+test "a third line isn't part of a header" {
+  expect parse("byn0178 2 pol 195\r\nBonn\r\nThe budget passed.\r\n") is none
+}
+
+test "a field of the wrong size or kind is refused" {
+  line = each(
+    "",
+    "0178 2 pol 195",
+    "bynx0178 2 pol 195",
+    "byn01 2 pol 195",
+    "byn01789 2 pol 195",
+    "byn0178 0 pol 195",
+    "byn0178 7 pol 195",
+    "byn0178 u pol 195",
+    "byn0178 2 poli 195",
+    "byn0178 2  195",
+    "byn0178 2 pol",
+    "byn0178 2 pol 19500",
+  )
+  expect parse("{line}\r\nBonn\r\n") is none
+}
+
+test "a header is found in running text, even with a priority that we can't read" {
+  expect starts_at("it said.byn0178 2 pol 195Bonn", 8)
+  expect starts_at("byn0178 9 pol 195", 0)
+  expect not starts_at("byn0178 is corrected", 0)
+  expect not starts_at("byn0178 2 pol ", 0)
+}

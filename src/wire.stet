@@ -1,0 +1,9 @@
+// The bytes that have a meaning of their own on an IPTC 7901 line. A message is:
+//
+//     SOH header STX text ETX trailer EOT
+
+// Decodes UTF-8, or else Latin-1, which older feeds use and in which any bytes are valid.
+pub fn decode(bytes: [u8]) -> Text { bytes.utf8() else Text.from_latin1(bytes) }
+
+expect decode("Zürich".bytes) == "Zürich"
+expect decode(['Z', 0xfc, 'r']) == "Zür"
