@@ -2,6 +2,11 @@
 //
 //     SOH header STX text ETX trailer EOT
 
+pub const soh: u8 = 0x01  // start of header
+pub const stx: u8 = 0x02  // start of text
+pub const etx: u8 = 0x03  // end of text
+pub const eot: u8 = 0x04  // end of transmission
+
 // Decodes UTF-8, or else Latin-1, which older feeds use and in which any bytes are valid.
 pub fn decode(bytes: [u8]) -> Text { bytes.utf8() else Text.from_latin1(bytes) }
 
