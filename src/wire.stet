@@ -7,6 +7,11 @@ pub const stx: u8 = 0x02  // start of text
 pub const etx: u8 = 0x03  // end of text
 pub const eot: u8 = 0x04  // end of transmission
 
+// What an idle line sends: NUL, SYN, DEL and white space.
+pub const filler = ascii_set_where(byte => byte is 0x00 | 0x16 | 0x7f | ' ' | '\t' | '\r' | '\n')
+
+pub fn is_filler(bytes: [u8]) -> Bool { bytes.all(byte => filler.has(byte)) }
+
 // Decodes UTF-8, or else Latin-1, which older feeds use and in which any bytes are valid.
 pub fn decode(bytes: [u8]) -> Text { bytes.utf8() else Text.from_latin1(bytes) }
 

@@ -1,0 +1,121 @@
+// Decides whether each piece of a stream is a story, or has to be set aside.
+import ./boundaries
+import ./header { Header }
+import ./wire { soh, stx, etx, eot }
+
+// A trailer is a time stamp of 17 characters, a space, and up to 32 that separate messages.
+const max_trailer_size = 50
+
+// A run of the stream's bytes, counted from 0. It doesn't include `end`.
+pub data Span { start: Size, end: Size } where start <= end
+
+pub data Story { header: Header, text: Span, trailer: Span }
+
+pub table Damage  | explanation: Str {
+  no_header       | "it doesn't begin with a header"
+  uncertain_start | "nothing confirms that a story begins here"
+  no_text_start   | "nothing marks where its text begins"
+  bad_header      | "its header can't be read"
+  uncertain_end   | "nothing confirms where its text ends"
+  run_on          | "it may run on into another story"
+}
+
+pub type Content = story(Story) | damaged(Damage) | filler
+pub data Piece { span: Span, content: Content }
+
+// Goes through a stream's pieces in order.
+pub type Splitter { pub readonly stream: [u8], pub readonly position: Size }
+  where position <= stream.size
+
+pub fn split(stream: [u8]) -> Splitter {
+  claim result.stream == stream and result.position == 0
+
+  Splitter { stream, position: 0 }
+}
+
+pub Splitter is Iterator {
+  fn next(edit self) -> Piece? {
+    // Each piece begins where the last one ended, until the stream is used up.
+    claim @stream == old @stream
+    claim (result is none) == (old @position == @stream.size)
+    claim if result is some(piece) {
+      old @position == piece.span.start < piece.span.end == @position
+        and piece == piece_at(@stream, piece.span.start)
+    }
+
+    if @position == @stream.size { return none }
+    piece = piece_at(@stream, @position)
+    @position = piece.span.end
+    piece
+  }
+}
+
+fn piece_at(stream: [u8], start: Size) -> Piece {
+  require start < stream.size
+  claim start == result.span.start < result.span.end <= stream.size
+
+  // Only filler is passed over in silence.
+  claim if result.content is :filler {
+    every at in start..result.span.end {
+      stream[at] is 0x00 | 0x16 | 0x7f | ' ' | '\t' | '\r' | '\n'
+    }
+  }
+
+  // A story is never taken from two messages.
+  claim boundaries.holds_one_message_at_most(stream, start, result.span.end)
+  claim if result.content is :story(story) {
+    start < story.text.start
+      and story.text.end <= story.trailer.start
+      and story.trailer.end <= result.span.end
+      and is_unbroken_text(stream, story.text.start, story.text.end)
+  }
+
+  span = Span { start, end: boundaries.piece_end(stream, start) }
+  if wire.is_filler(stream[span.start..span.end]) { return Piece { span, content: :filler } }
+
+  story = read_story(stream, span) catch damage { return Piece { span, content: :damaged(damage) } }
+  Piece { span, content: :story(story) }
+}
+
+// These bytes follow an STX, and have no framing character and no header among them.
+spec fn is_unbroken_text(stream: [u8], start: Int, end: Int) -> Bool {
+  0 < start <= end <= stream.size and stream[start - 1] == stx and every at in start..end {
+    stream[at] is not 1..=4 and not header.is_shaped_like_header(stream, at)
+  }
+}
+
+// Returns the position of the first `mark` in start..end.
+fn find_mark(stream: [u8], mark: u8, start: Size, end: Size) -> Size? {
+  require start <= end <= stream.size
+
+  start + try stream[start..end].find(mark)
+}
+
+fn read_story(stream: [u8], span: Span) -> Story {
+  require span.start < span.end <= stream.size
+
+  has_soh = stream[span.start] == soh
+  has_eot = stream[span.end - 1] == eot
+  start = if has_soh { span.start + 1 } else { span.start }
+  end = if has_eot { span.end - 1 } else { span.end }
+  if not header.starts_at(stream[..end], start) { fail Damage.no_header }
+  if not has_soh { fail Damage.uncertain_start }
+
+  stx_at = find_mark(stream, stx, start, end) else fail Damage.no_text_start
+  fields = header.parse(stream[start..stx_at]) else fail Damage.bad_header
+  if find_mark(stream, stx, stx_at + 1, end) is not none { fail Damage.run_on }
+
+  etx_at = find_mark(stream, etx, stx_at + 1, end) else fail Damage.uncertain_end
+  if not has_eot { fail Damage.uncertain_end }
+  if not can_be_trailer(stream[etx_at + 1..end]) { fail Damage.run_on }
+
+  Story {
+    header: fields,
+    text: Span { start: stx_at + 1, end: etx_at },
+    trailer: Span { start: etx_at + 1, end },
+  }
+}
+
+fn can_be_trailer(bytes: [u8]) -> Bool {
+  not bytes.has(etx) and bytes.trim_chars(wire.filler).size <= max_trailer_size
+}

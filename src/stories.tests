@@ -1,0 +1,70 @@
+import ./samples { encoded }
+
+const budget = "<byn0178 2 pol 195\r\nBonn\r\n[It passed.\r\n]071045 GMT jan 91>"
+const storm = "<ap179 1 i 4 urgent\r\nStorm\r\n[It blew.]071046 jan 91>"
+
+// Names each story by its keywords and text, and each fragment by its damage.
+fn outcome(feed: Str) -> List<Text> {
+  split(encoded(feed)).filter_map(piece => match piece.content {
+    :story(story) => "{story.header.keywords}: {feed[story.text.start..story.text.end].trim()}"
+    :damaged(damage) => "{damage.name}"
+    :filler => none
+  })
+}
+
+test "intact stories come through, with any filler around them" {
+  idle = each("", "\r\n", "\u{16}\u{16}\u{0}\u{7f} ")
+  expect outcome("{idle}{budget}{idle}{storm}{idle}") == ["Bonn: It passed.", "Storm: It blew."]
+  expect outcome(idle) == []
+}
+
+test "a text and a trailer may be empty" {
+  expect outcome("<a001 1 i 0\r\nFlash\r\n[]>") == ["Flash: "]
+}
+
+test "noise between stories is set aside, with its position" {
+  pieces = split(encoded("{budget}#?!{storm}")).list()
+  noise = Span { start: budget.size, end: budget.size + 3 }
+  expect pieces.size == 3 and pieces[1] == Piece { span: noise, content: :damaged(:no_header) }
+}
+
+test "a capture may begin or end in the middle of a story" {
+  expect outcome("{budget[30..]}{storm}{budget[..30]}")
+    == ["no_header", "Storm: It blew.", "uncertain_end"]
+}
+
+test "a story with no STX is set aside" {
+  expect outcome(budget.replace("[", "") + storm) == ["no_text_start", "Storm: It blew."]
+}
+
+test "a story whose header is garbled is set aside" {
+  expect outcome(budget.replace("2 pol", "? pol") + storm) == ["no_header", "Storm: It blew."]
+  expect outcome(budget.replace("2 pol", "9 pol") + storm) == ["bad_header", "Storm: It blew."]
+}
+
+test "two stories that look like one well-framed message aren't joined" {
+  // They lost ETX, EOT, SOH and STX, then STX, ETX, EOT and SOH, and then EOT, SOH, STX and ETX.
+  expect outcome("<a001 2 i 2\r\nA\r\n[One.a002 2 i 2\r\nB\r\nTwo.]>")
+    == ["uncertain_end", "uncertain_start"]
+  expect outcome("<a001 2 i 2\r\nA\r\nOne.a002 2 i 2\r\nB\r\n[Two.]>")
+    == ["no_text_start", "uncertain_start"]
+  expect outcome("<a001 2 i 2\r\nA\r\n[One.]a002 2 i 2\r\nB\r\nTwo.>")
+    == ["uncertain_end", "uncertain_start"]
+}
+
+test "a second STX or ETX gives away a story whose header is garbled" {
+  expect outcome("<a001 2 i 2\r\nA\r\n[One.????\r\nB\r\n[Two.]>") == ["run_on"]
+  expect outcome("<a001 2 i 2\r\nA\r\n[One.]????\r\nB\r\nTwo.]>") == ["run_on"]
+}
+
+test "a trailer can't be longer than the format allows" {
+  opening = "<a001 2 i 2\r\nA\r\n[One.]071045 GMT jan 91 "
+  expect outcome("{opening}{"N".repeat(32)}\r\n>") == ["A: One."]
+  expect outcome("{opening}{"N".repeat(33)}\r\n>") == ["run_on"]
+}
+
+test "a story that quotes a whole header is set aside, but a message number is harmless" {
+  expect outcome(budget.replace("It passed.", "Kill byn0170 2 pol 80 at once.") + storm)
+    == ["uncertain_end", "uncertain_start", "Storm: It blew."]
+  expect outcome(budget.replace("It passed.", "Kill byn0170.")) == ["Bonn: Kill byn0170."]
+}
