@@ -64,6 +64,9 @@ pub fn starts_at(bytes: [u8], at: Size) -> Bool {
   field_ends(bytes, at) is not none
 }
 
+// Returns the fields that these bytes open with, as in "byn0178 2 pol 195".
+pub fn opening(bytes: [u8]) -> Text? { wire.decode(bytes[..(try field_ends(bytes, 0)).word_count]) }
+
 // What every header begins with: a source of 1 to 3 letters, a number of 3 or 4 digits, and then,
 // each after a space, a digit, a category of 1 to 3 letters, and the first digit of a word count.
 pub spec fn is_shaped_like_header(bytes: [u8], at: Int) -> Bool {

@@ -9,6 +9,9 @@ const max_trailer_size = 50
 // A run of the stream's bytes, counted from 0. It doesn't include `end`.
 pub data Span { start: Size, end: Size } where start <= end
 
+pub fn Span.size(self) -> Size { @end - @start }
+pub fn Span.of(self, stream: [u8]) -> [u8] { stream[@start..@end] }
+
 pub data Story { header: Header, text: Span, trailer: Span }
 
 pub table Damage  | explanation: Str {
@@ -71,7 +74,7 @@ fn piece_at(stream: [u8], start: Size) -> Piece {
   }
 
   span = Span { start, end: boundaries.piece_end(stream, start) }
-  if wire.is_filler(stream[span.start..span.end]) { return Piece { span, content: :filler } }
+  if wire.is_filler(span.of(stream)) { return Piece { span, content: :filler } }
 
   story = read_story(stream, span) catch damage { return Piece { span, content: :damaged(damage) } }
   Piece { span, content: :story(story) }

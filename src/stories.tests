@@ -1,7 +1,4 @@
-import ./samples { encoded }
-
-const budget = "<byn0178 2 pol 195\r\nBonn\r\n[It passed.\r\n]071045 GMT jan 91>"
-const storm = "<ap179 1 i 4 urgent\r\nStorm\r\n[It blew.]071046 jan 91>"
+import ./samples { budget, encoded, storm }
 
 // Names each story by its keywords and text, and each fragment by its damage.
 fn outcome(feed: Str) -> List<Text> {
