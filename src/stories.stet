@@ -1,6 +1,7 @@
 // Decides whether each piece of a stream is a story, or has to be set aside.
 import ./boundaries
 import ./header { Header }
+import ./stamp
 import ./wire { soh, stx, etx, eot }
 
 // A trailer is a time stamp of 17 characters, a space, and up to 32 that separate messages.
@@ -111,6 +112,7 @@ fn read_story(stream: [u8], span: Span) -> Story {
   etx_at = find_mark(stream, etx, stx_at + 1, end) else fail Damage.uncertain_end
   if not has_eot { fail Damage.uncertain_end }
   if not can_be_trailer(stream[etx_at + 1..end]) { fail Damage.run_on }
+  if continues_after_stamp(stream[start..etx_at]) { fail Damage.run_on }
 
   Story {
     header: fields,
@@ -121,4 +123,9 @@ fn read_story(stream: [u8], span: Span) -> Story {
 
 fn can_be_trailer(bytes: [u8]) -> Bool {
   not bytes.has(etx) and bytes.trim_chars(wire.filler).size <= max_trailer_size
+}
+
+// A stamp ends a story, so what follows one may be the next, with a header that we don't recognize.
+fn continues_after_stamp(bytes: [u8]) -> Bool {
+  stamp.find(bytes) is some((_, end)) and not wire.is_filler(bytes[end..])
 }

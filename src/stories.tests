@@ -65,3 +65,12 @@ test "a story that quotes a whole header is set aside, but a message number is h
     == ["uncertain_end", "uncertain_start", "Storm: It blew."]
   expect outcome(budget.replace("It passed.", "Kill byn0170.")) == ["Bonn: Kill byn0170."]
 }
+
+test "a time stamp gives away a story whose header is garbled" {
+  expect outcome("<a001 2 i 2\r\nA\r\n[One.071045 jan 91????\r\nB\r\nTwo.]>") == ["run_on"]
+  expect outcome("<a001 2 i 2\r\nA One.071045 jan 91???? B\r\n[Two.]>") == ["run_on"]
+}
+
+test "a text may end with a time stamp of its own" {
+  expect outcome("<a001 2 i 2\r\nA\r\n[One. 071045 jan 91\r\n]>") == ["A: One. 071045 jan 91"]
+}
