@@ -12,6 +12,7 @@ pub fn story_entry(stream: [u8], span: Span, story: Story) -> Text {
   entry.add(field("Words", "{fields.word_count}"))
   entry.add(field("Info", fields.information))
   entry.add(field("Trailer", wire.decode(story.trailer.of(stream).trim_chars(wire.filler))))
+  entry.add(field("Lost", story.lost.map(mark => mark.label).join(", ")))
   entry + body(story.text.of(stream))
 }
 

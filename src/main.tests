@@ -41,6 +41,14 @@ test "damage goes to standard error, and the exit code is 1" with scenarios {
   })
 }
 
+test "a recovered story says what it lost, and isn't an error" with scenarios {
+  entry = budget_entry.replace("58 bytes", "56 bytes").replace("91\n", "91\nLost:     SOH, ETX\n")
+  with_tool(() => {
+    expect run_command("", input: encoded(budget[1..].replace("]", "")))
+      == CommandResult { stdout: entry }
+  })
+}
+
 test "Latin-1 is converted, and a terminal's controls are disarmed" with scenarios {
   feed = concat([encoded("<a001 3 i 1 lead\u{1b}\r\nZ"), [0xfc], encoded("rich\r\n[\u{7}Grüezi]>")])
   with_tool(() => {

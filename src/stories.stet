@@ -13,7 +13,15 @@ pub data Span { start: Size, end: Size } where start <= end
 pub fn Span.size(self) -> Size { @end - @start }
 pub fn Span.of(self, stream: [u8]) -> [u8] { stream[@start..@end] }
 
-pub data Story { header: Header, text: Span, trailer: Span }
+// The control characters that a story can be recovered without. STX isn't one of them: if a line
+// break is lost too, the first line of text looks just like the keywords.
+pub table Mark | label: Str {
+  soh          | "SOH"
+  etx          | "ETX"
+  eot          | "EOT"
+}
+
+pub data Story { header: Header, text: Span, trailer: Span, lost: List<Mark> }
 
 pub table Damage  | explanation: Str {
   no_header       | "it doesn't begin with a header"
@@ -95,6 +103,9 @@ fn find_mark(stream: [u8], mark: u8, start: Size, end: Size) -> Size? {
   start + try stream[start..end].find(mark)
 }
 
+// Between two stories there are three control characters: ETX, EOT and SOH. The boundary is certain
+// if one of them is left, and a time stamp or a header stands where the others were. With none
+// left, it may as well be one story that quotes another, so both sides are set aside.
 fn read_story(stream: [u8], span: Span) -> Story {
   require span.start < span.end <= stream.size
 
@@ -103,22 +114,47 @@ fn read_story(stream: [u8], span: Span) -> Story {
   start = if has_soh { span.start + 1 } else { span.start }
   end = if has_eot { span.end - 1 } else { span.end }
   if not header.starts_at(stream[..end], start) { fail Damage.no_header }
-  if not has_soh { fail Damage.uncertain_start }
+  if not has_soh and not is_between_messages(stream[..start]) { fail Damage.uncertain_start }
 
   stx_at = find_mark(stream, stx, start, end) else fail Damage.no_text_start
   fields = header.parse(stream[start..stx_at]) else fail Damage.bad_header
-  if find_mark(stream, stx, stx_at + 1, end) is not none { fail Damage.run_on }
+  text_start = stx_at + 1
+  if find_mark(stream, stx, text_start, end) is not none { fail Damage.run_on }
 
-  etx_at = find_mark(stream, etx, stx_at + 1, end) else fail Damage.uncertain_end
-  if not has_eot { fail Damage.uncertain_end }
-  if not can_be_trailer(stream[etx_at + 1..end]) { fail Damage.run_on }
-  if continues_after_stamp(stream[start..etx_at]) { fail Damage.run_on }
+  etx_at = find_mark(stream, etx, text_start, end)
+  if continues_after_stamp(stream[start..(etx_at else end)]) { fail Damage.run_on }
+  (text_end, trailer_start) = if etx_at is some(at) {
+    (at, at + 1)
+  } else {
+    if not has_eot and stream.get(end) != soh { fail Damage.uncertain_end }
+    (stamp_at, _) = stamp.find(stream[text_start..end]) else fail Damage.uncertain_end
+    (text_start + stamp_at, text_start + stamp_at)
+  }
+
+  if not can_be_trailer(stream[trailer_start..end]) { fail Damage.run_on }
+
+  var lost = List<Mark>()
+  if not has_soh { lost.push(:soh) }
+  if etx_at is none { lost.push(:etx) }
+  if not has_eot { lost.push(:eot) }
 
   Story {
     header: fields,
-    text: Span { start: stx_at + 1, end: etx_at },
-    trailer: Span { start: etx_at + 1, end },
+    text: Span { start: text_start, end: text_end },
+    trailer: Span { start: trailer_start, end },
+    lost,
   }
+}
+
+// Whether no message is under way after these bytes. Apart from filler, they have to be empty, or
+// end with EOT, with ETX, or with ETX and a stamp.
+fn is_between_messages(before: [u8]) -> Bool {
+  sent = before.trim_end_chars(wire.filler)
+  if sent.is_empty() or sent.last() == eot { return true }
+
+  (_, some(after_etx)) = sent.last_items(max_trailer_size + 1).cut_last(etx) else return false
+  trailer = after_etx.trim_start_chars(wire.filler)
+  trailer.is_empty() or stamp.find(trailer) == (0, trailer.size)
 }
 
 fn can_be_trailer(bytes: [u8]) -> Bool {

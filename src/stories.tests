@@ -1,9 +1,12 @@
 import ./samples { budget, encoded, storm }
 
-// Names each story by its keywords and text, and each fragment by its damage.
+// Names each story by its keywords, text and lost marks, and each fragment by its damage.
 fn outcome(feed: Str) -> List<Text> {
   split(encoded(feed)).filter_map(piece => match piece.content {
-    :story(story) => "{story.header.keywords}: {feed[story.text.start..story.text.end].trim()}"
+    :story(story) => {
+      lost = story.lost.map(mark => " -{mark.label}").join("")
+      "{story.header.keywords}: {feed[story.text.start..story.text.end].trim()}{lost}"
+    }
     :damaged(damage) => "{damage.name}"
     :filler => none
   })
@@ -46,7 +49,7 @@ test "two stories that look like one well-framed message aren't joined" {
   expect outcome("<a001 2 i 2\r\nA\r\nOne.a002 2 i 2\r\nB\r\n[Two.]>")
     == ["no_text_start", "uncertain_start"]
   expect outcome("<a001 2 i 2\r\nA\r\n[One.]a002 2 i 2\r\nB\r\nTwo.>")
-    == ["uncertain_end", "uncertain_start"]
+    == ["A: One. -EOT", "no_text_start"]
 }
 
 test "a second STX or ETX gives away a story whose header is garbled" {
@@ -73,4 +76,35 @@ test "a time stamp gives away a story whose header is garbled" {
 
 test "a text may end with a time stamp of its own" {
   expect outcome("<a001 2 i 2\r\nA\r\n[One. 071045 jan 91\r\n]>") == ["A: One. 071045 jan 91"]
+}
+
+test "stories are recovered if one control character is left between them" {
+  (first, second) = (budget.replace("]", "").replace(">", ""), storm.replace("<", ""))
+  expect outcome(first + storm) == ["Bonn: It passed. -ETX -EOT", "Storm: It blew."]
+  expect outcome(first + ">" + second) == ["Bonn: It passed. -ETX", "Storm: It blew. -SOH"]
+  expect outcome(budget.replace(">", "") + second)
+    == ["Bonn: It passed. -EOT", "Storm: It blew. -SOH"]
+  expect outcome(first + second) == ["uncertain_end", "uncertain_start"]
+}
+
+test "the first story needs no SOH, and the last needs no EOT" {
+  expect outcome(budget.replace("<", "").replace(">", "")) == ["Bonn: It passed. -SOH -EOT"]
+}
+
+test "without ETX, a text needs both a time stamp and a control character after it" {
+  expect outcome("<a001 2 i 2\r\nA\r\n[One.>{storm}") == ["uncertain_end", "Storm: It blew."]
+  expect outcome("<a001 2 i 2\r\nA\r\n[One.071045 jan 91") == ["uncertain_end"]
+}
+
+test "a header that's quoted in a header doesn't take over its story" {
+  quoting = "byn0179 1 pol 2 re byn0178 5 spo 195\r\nBonn\r\n[It failed.]>"
+  expect outcome("<{quoting}") == ["no_text_start", "uncertain_start"]
+  expect outcome("<a001 2 i 2\r\nA\r\n[One.]{quoting}")
+    == ["A: One. -EOT", "no_text_start", "uncertain_start"]
+}
+
+test "a header with no SOH is uncertain after noise, or where its source runs into other letters" {
+  expect outcome("{budget}?{storm[1..]}") == ["Bonn: It passed.", "no_header", "uncertain_start"]
+  expect outcome("{budget.replace(">", " NNNN")}{storm[1..]}")
+    == ["Bonn: It passed. -EOT", "uncertain_start"]
 }
