@@ -1,0 +1,191 @@
+// Sends known messages down a line that drops control characters, and compares what the splitter
+// finds with what was sent. Nothing here uses the splitter's own idea of a header or a stamp.
+import random
+import ./header { Header }
+import ./samples { encoded }
+import ./stories { Piece }
+
+table Source | letters: Str {
+  short      | "a"
+  usual      | "ap"
+  long       | "byn"
+}
+
+// Some of these end in ways that run into whatever comes next.
+table Body      | text: Str                            | quotes_a_clue: Bool {
+  lines         | "It passed.\r\n\r\nThe vote was close.\r\n" | false
+  empty         | ""                                   | false
+  ends_in_word  | "It passed today"                    | false
+  ends_in_digit | "It ended 2-1"                       | false
+  cites_number  | "This corrects byn0170\r\n"          | false
+  quotes_header | "Kill:\r\nbyn0170 2 pol 80\r\nBonn\r\nNow." | true
+  quotes_stamp  | "At 061200 GMT jan 91 it began.\r\n" | true
+}
+
+table Trailer | text: Str {
+  zoned       | "071045 GMT jan 91"
+  plain       | "071045 Jan 91\r\n"
+  separated   | "071045 GMT jan 91 NNNN"
+  missing     | ""
+}
+
+data Message {
+  source: Source,
+  body: Body,
+  trailer: Trailer,
+  has_information: Bool,
+  has_idle_after: Bool,
+}
+
+// A message as it arrived, and where it lies in the stream.
+data Arrival { start: Int, end: Int, header: Header, text: List<u8>, must_come_through: Bool }
+
+type Line { stream: List<u8> = [], arrivals: List<Arrival> = [], drops: List<Bool> }
+
+// Sends the bytes, and returns those that arrive. Each control character uses up one of `drops`.
+fn Line.carry(edit self, sent: Str) -> List<u8> {
+  var arrived = List<u8>()
+  for byte in encoded(sent) {
+    is_dropped = byte < 0x20 and (@drops.pop() else false)
+    if not is_dropped { arrived.push(byte) }
+  }
+
+  @stream.extend(arrived)
+  arrived
+}
+
+fn Line.send(edit self, message: Message) {
+  index = @arrivals.size
+  header = Header {
+    source: message.source.letters,
+    number: index.zero_pad(3),
+    priority: 1 + index % 6,
+    category: if index % 2 == 0 { "pol" } else { "i" },
+    word_count: 7,
+    information: if message.has_information { "second lead" } else { "" },
+    keywords: "Story {index}",
+  }
+
+  fields = "{header.source}{header.number} {header.priority} {header.category} 7"
+  opening = "<{"{fields} {header.information}".trim()}\r\n{header.keywords}\r\n["
+  closing = "]{message.trailer.text}>"
+
+  start = @stream.size
+  _ = @carry(opening)
+  text = @carry(message.body.text)
+  _ = @carry(closing)
+  end = @stream.size
+
+  is_intact = end - start == opening.size + message.body.text.size + closing.size
+  must_come_through = is_intact and not message.body.quotes_a_clue
+  @arrivals.push(Arrival { start, end, header, text, must_come_through })
+  if message.has_idle_after { _ = @carry("\r\n\u{16}") }
+}
+
+fn expect_tiling(stream: [u8], pieces: [Piece]) {
+  var position = 0
+  for piece in pieces {
+    expect piece.span.start == position
+    position = piece.span.end
+  }
+
+  expect position == stream.size
+}
+
+// Returns how many stories came through.
+fn check_rules(line: Line) -> Int {
+  pieces = stories.split(line.stream).list()
+  expect_tiling(line.stream, pieces)
+
+  var delivered = List<Int>()
+  for piece in pieces {
+    :story(story) = piece.content else continue
+    index = line.arrivals.find_where(sent => sent.start <= story.text.start - 1 < sent.end)
+      else panic("a story's STX is in some message")
+    sent = line.arrivals[index]
+    expect story.header == sent.header
+    expect story.text.of(line.stream) == sent.text and story.text.end <= sent.end
+    delivered.push(index)
+  }
+
+  for index, sent in line.arrivals {
+    if sent.must_come_through { expect delivered.has(index) }
+  }
+
+  delivered.size
+}
+
+test "whatever is dropped, each story is one that was sent, and no intact one is missing" (
+  messages: List<Message>,
+  seed: u64,
+  drops_in_eight: DropRate,
+) {
+  var rng = random.new(seed)
+  var line = Line { drops: List.filled_by(30 * messages.size, _ => rng.below(8) < drops_in_eight) }
+  for message in messages { line.send(message) }
+  _ = check_rules(line)
+}
+
+type DropRate = Int where 0 <= it <= 8
+
+fn plain_message(body: Body, trailer: Trailer) -> Message {
+  Message { source: :usual, body, trailer, has_information: false, has_idle_after: false }
+}
+
+// Sends two messages and then an intact one. Each of the first two has 8 control characters, with
+// its header's line breaks, and the bits of `lost` say which of the 16 are dropped.
+fn three_messages(body: Body, trailer: Trailer, lost: Int) -> Line {
+  var line = Line { drops: List.filled_by(16, bit => (lost >> bit) & 1 == 1) }
+  for _ in 0..3 { line.send(plain_message(body, trailer)) }
+  line
+}
+
+test "every combination of losses from two neighbors keeps the rules" {
+  set_time_limit(120s)
+  trailer = each(Trailer.zoned, Trailer.missing)
+  for lost in 0..(1 << 16) {
+    _ = check_rules(three_messages(:ends_in_word, trailer, lost))
+  }
+}
+
+test "a single loss costs no story, unless it's an STX" {
+  bit = each(0..16)
+  is_stx = bit % 8 == 2  // The drops are used from the highest bit down.
+  expect check_rules(three_messages(:ends_in_digit, :zoned, 1 << bit)) == if is_stx { 2 } else { 3 }
+}
+
+table Scrap  | text: Str {
+  soh        | "<"
+  stx        | "["
+  etx        | "]"
+  eot        | ">"
+  header     | "byn0178 2 pol 195"
+  line_break | "\r\n"
+  word       | "Bonn"
+  digit      | "7"
+  space      | " "
+  stamp      | "071045 GMT jan 91"
+}
+
+test "an intact story comes through from among any wreckage" (
+  before: List<Scrap>,
+  noise: List<u8>,
+  after: List<Scrap>,
+) {
+  var line = Line { drops: [] }
+  line.stream.extend(noise)
+  for scrap in before { _ = line.carry(scrap.text) }
+  line.send(plain_message(:lines, :zoned))
+  for scrap in after { _ = line.carry(scrap.text) }
+
+  sent = line.arrivals[0]
+  pieces = stories.split(line.stream).list()
+  expect_tiling(line.stream, pieces)
+  expect pieces.any(piece => {
+    piece.span == stories.Span { start: sent.start, end: sent.end }
+      and piece.content is :story(story)
+      and story.header == sent.header
+      and story.text.of(line.stream) == sent.text
+      and story.lost.is_empty()
+  })
+}
