@@ -11,9 +11,13 @@ pub fn story_entry(stream: [u8], span: Span, story: Story) -> Text {
   entry.add(field("Keywords", fields.keywords))
   entry.add(field("Words", "{fields.word_count}"))
   entry.add(field("Info", fields.information))
-  entry.add(field("Trailer", wire.decode(story.trailer.of(stream).trim_chars(wire.filler))))
+  entry.add(field("Trailer", story.trailer_text(stream)))
   entry.add(field("Lost", story.lost.map(mark => mark.label).join(", ")))
   entry + body(story.text.of(stream))
+}
+
+pub fn fragment_entry(stream: [u8], span: Span, damage: Damage) -> Text {
+  "DAMAGED, DO NOT PUBLISH: {damage_summary(stream, span, damage)}\n" + body(span.of(stream))
 }
 
 // One line about a fragment. It has the fragment's header if that survived, so that an editor can

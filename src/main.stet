@@ -1,27 +1,44 @@
 // wiresplit: splits a captured IPTC 7901 feed into stories.
 import cli
 import io
+import ./json_lines
 import ./listing
 import ./stories
 
 // Splits a captured IPTC 7901 feed into stories, and sets aside what's damaged.
 data Options {
   file: cli.FileOrDash?,  // the feed, or standard input if there's none
+  json: Bool,             // write one JSON object on each line
+  damaged: Bool,          // write the damaged fragments in place of the stories
 }
 
 Options is cli.Cli { file as "FILE" }
 
-// Writes the stories, and reports each fragment on standard error. Returns whether there were any.
-fn write_feed(stream: [u8], add: fn([u8]) fails io.Error) -> Bool {
+// Returns what goes to standard output for this piece. That's either stories or fragments and never
+// both, so that a fragment can't be published along with the stories.
+fn entry(stream: [u8], piece: stories.Piece, options: Options) -> Text? {
+  claim (result is not none)
+    == if options.damaged { piece.content is :damaged(_) } else { piece.content is :story(_) }
+
+  match piece.content {
+    :story(_) if options.damaged => none
+    :story(story) if options.json => json_lines.story_entry(stream, piece.span, story)
+    :story(story) => listing.story_entry(stream, piece.span, story)
+    :damaged(_) if not options.damaged => none
+    :damaged(damage) if options.json => json_lines.fragment_entry(stream, piece.span, damage)
+    :damaged(damage) => listing.fragment_entry(stream, piece.span, damage)
+    :filler => none
+  }
+}
+
+// Writes the output, and reports each fragment on standard error. Returns whether there were any.
+fn write_feed(stream: [u8], options: Options, add: fn([u8]) fails io.Error) -> Bool {
   var has_damage = false
   for piece in stories.split(stream) {
-    match piece.content {
-      :story(story) => add(listing.story_entry(stream, piece.span, story))
-      :damaged(damage) => {
-        has_damage = true
-        io.print_error("wiresplit: set aside {listing.damage_summary(stream, piece.span, damage)}")
-      }
-      :filler => {}
+    if entry(stream, piece, options) is some(text) { add(text) }
+    if piece.content is :damaged(damage) {
+      has_damage = true
+      io.print_error("wiresplit: set aside {listing.damage_summary(stream, piece.span, damage)}")
     }
   }
 
@@ -35,7 +52,7 @@ fn main() -> u8 {
   }
 
   var has_damage = false
-  io.with_stdout(add => has_damage = write_feed(stream, add)) catch e {
+  io.with_stdout(add => has_damage = write_feed(stream, options, add)) catch e {
     return io.report(3, "wiresplit: the output is incomplete: {e}")
   }
 

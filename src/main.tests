@@ -67,6 +67,53 @@ test "Latin-1 is converted, and a terminal's controls are disarmed" with scenari
   })
 }
 
+test "--json writes each story on a line, with its text exactly as it arrived" with scenarios {
+  with_tool(() => {
+    expect run_command("--json", input: encoded(budget + storm[1..])) == CommandResult {
+      stdout: `{"offset":0,"length":58,"source":"byn","number":"0178","priority":2,"category":"pol",`
+        + `"keywords":"Bonn","word_count":195,"information":"","trailer":"071045 GMT jan 91",`
+        + `"lost":[],"text":"It passed.\r\n"}`
+        + "\n"
+        + `{"offset":58,"length":51,"source":"ap","number":"179","priority":1,"category":"i",`
+        + `"keywords":"Storm","word_count":4,"information":"urgent","trailer":"071046 jan 91",`
+        + `"lost":["SOH"],"text":"It blew."}`
+        + "\n",
+    }
+  })
+}
+
+test "--damaged writes the fragments, and no story" with scenarios {
+  feed = encoded(budget + "<a001 1 i 2\r\nFlash\r\n[It fe")
+  summary = "a001 1 i 2 (offset 58, 26 bytes): nothing confirms where its text ends"
+  with_tool(() => {
+    expect run_command("--damaged", input: feed) == CommandResult {
+      exit_code: 1,
+      stdout: "DAMAGED, DO NOT PUBLISH: {summary}\n\n    ␁a001 1 i 2\n    Flash\n    ␂It fe\n\n",
+      stderr: "wiresplit: set aside {summary}\n",
+    }
+
+    expect run_command("--damaged --json", input: feed).stdout
+      == `{"offset":58,"length":26,"damage":"uncertain_end",`
+        + `"content":"\u0001a001 1 i 2\r\nFlash\r\n\u0002It fe"}`
+        + "\n"
+  })
+}
+
+test "no bytes in a feed can pose as another entry" (noise: List<u8>, as_json: Bool) {
+  options = Options { file: none, json: as_json, damaged: each(false, true) }
+  stream = concat([encoded("<a001 1 i 2\r\nA\r\n["), noise, encoded("\nStory x\r]>"), noise])
+  for piece in stories.split(stream) {
+    text = entry(stream, piece, options) else continue
+    if as_json {
+      expect text.lines().size == 1
+    } else {
+      (_, some(body)) = text.cut_text("\n\n") else panic("a blank line follows the heading")
+      expect body.split('\n').all(line => line.is_empty() or line.starts_with("    "))
+      expect text.chars.all(char => char is '\n' | '\t' or not char.is_unsafe_to_print())
+    }
+  }
+}
+
 test "a missing file or an unknown option exits with 2" with scenarios {
   with_tool(() => {
     expect run_command("x")

@@ -23,6 +23,10 @@ pub table Mark | label: Str {
 
 pub data Story { header: Header, text: Span, trailer: Span, lost: List<Mark> }
 
+pub fn Story.trailer_text(self, stream: [u8]) -> Text {
+  wire.decode(@trailer.of(stream).trim_chars(wire.filler))
+}
+
 pub table Damage  | explanation: Str {
   no_header       | "it doesn't begin with a header"
   uncertain_start | "nothing confirms that a story begins here"
