@@ -51,6 +51,9 @@ pub fn split(stream: [u8]) -> Splitter {
 
 pub Splitter is Iterator {
   fn next(edit self) -> Piece? {
+    claim never panics
+    claim terminates
+
     // Each piece begins where the last one ended, until the stream is used up.
     claim @stream == old @stream
     claim (result is none) == (old @position == @stream.size)
@@ -86,11 +89,50 @@ fn piece_at(stream: [u8], start: Size) -> Piece {
       and is_unbroken_text(stream, story.text.start, story.text.end)
   }
 
+  // A text that ends at an ETX has all the bytes up to it, and any other is marked as recovered.
+  claim if result.content is :story(story) {
+    story.lost.has(:etx) or stream.get(story.text.end) == etx
+  }
+
   span = Span { start, end: boundaries.piece_end(stream, start) }
   if wire.is_filler(span.of(stream)) { return Piece { span, content: :filler } }
 
   story = read_story(stream, span) catch damage { return Piece { span, content: :damaged(damage) } }
   Piece { span, content: :story(story) }
+}
+
+// An intact message comes through whole. Nothing is asked of the bytes before or after it.
+pub proof fn intact_story_comes_through(
+  stream: [u8],
+  soh_at: Size,
+  stx_at: Size,
+  etx_at: Size,
+  eot_at: Size,
+) {
+  require soh_at < stx_at < etx_at < eot_at < stream.size
+  require stream[soh_at] == soh and stream[stx_at] == stx
+  require stream[etx_at] == etx and stream[eot_at] == eot
+  require every at in soh_at + 1..eot_at { at == stx_at or at == etx_at or stream[at] is not 1..=4 }
+  require eot_at - etx_at - 1 <= 50
+  require header.is_shaped_like_header(stream, soh_at + 1)
+  require header.parse(stream[soh_at + 1..stx_at]) is not none
+
+  // It doesn't quote a header or a stamp.
+  require boundaries.holds_one_message_at_most(stream, soh_at, eot_at + 1)
+  require stamp.find(stream[soh_at + 1..etx_at]) is none
+
+  claim piece_at(stream, soh_at).content is :story(story)
+    and story.header == header.parse(stream[soh_at + 1..stx_at])
+    and story.text.start == stx_at + 1
+    and story.text.end == etx_at
+    and story.lost.is_empty()
+
+  prove boundaries.piece_end(stream, soh_at) == eot_at + 1
+  prove find_mark(stream, stx, soh_at + 1, eot_at) == stx_at
+  prove find_mark(stream, stx, stx_at + 1, eot_at) is none
+  prove find_mark(stream, etx, stx_at + 1, eot_at) == etx_at
+  prove can_be_trailer(stream[etx_at + 1..eot_at])
+  prove not wire.is_filler(stream[soh_at..eot_at + 1])
 }
 
 // These bytes follow an STX, and have no framing character and no header among them.
@@ -117,7 +159,7 @@ fn read_story(stream: [u8], span: Span) -> Story {
   has_eot = stream[span.end - 1] == eot
   start = if has_soh { span.start + 1 } else { span.start }
   end = if has_eot { span.end - 1 } else { span.end }
-  if not header.starts_at(stream[..end], start) { fail Damage.no_header }
+  if not header.starts_at(stream, start) { fail Damage.no_header }
   if not has_soh and not is_between_messages(stream[..start]) { fail Damage.uncertain_start }
 
   stx_at = find_mark(stream, stx, start, end) else fail Damage.no_text_start
