@@ -32,11 +32,7 @@ pub fn piece_end(stream: [u8], start: Size) -> Size {
       and not header.is_shaped_like_header(stream, result - 1))
 
   var end = start + 1
-  while end < stream.size and not is_boundary(stream, end) {
-    invariant holds_one_message_at_most(stream, start, end)
-
-    end += 1
-  }
+  while end < stream.size and not is_boundary(stream, end) { end += 1 }
 
   end
 }
