@@ -38,15 +38,17 @@ fn field(label: Str, value: Str) -> Text {
 
 // Every line is indented, so that a story's text can't pose as the start of another entry.
 fn body(bytes: [u8]) -> Text {
+  if bytes.is_empty() { return "\n" }
+
   var shown = "\n"
-  for line in wire.decode(bytes).lines() {
+  for line in wire.decode(bytes).trim_suffix("\n").split('\n') {
     // A CR by itself ends a line that lost its LF.
     for part in line.trim_end_chars("\r").split('\r') {
       shown.add(if part.is_empty() { "\n" } else { "    {visible(part)}\n" })
     }
   }
 
-  if bytes.is_empty() { shown } else { shown + "\n" }
+  shown + "\n"
 }
 
 // Replaces whatever a terminal would act on, other than a tab. An ASCII control character becomes

@@ -1,0 +1,45 @@
+#!/usr/bin/env python3
+"""Runs the built program, $PROGRAM, on a large noisy feed and on feeds that could make it slow."""
+import json
+import os
+import random
+import subprocess
+
+
+def run(feed, *options):
+    done = subprocess.run([os.environ["PROGRAM"], "--json", *options],
+                          input=feed, capture_output=True, timeout=60)
+    assert done.returncode == (1 if done.stderr else 0), done.stderr[-500:]
+    return [json.loads(line) for line in done.stdout.splitlines()]
+
+
+def text_of(index):
+    return f"This is a line of story {index}, and of no other.\r\n" * (1 + index % 40)
+
+
+# 20,000 stories, about 20 MB, that lose a fifth of their framing characters.
+rng = random.Random(7901)
+messages, intact = [], set()
+for index in range(20_000):
+    marks = ["" if rng.random() < 0.2 else mark for mark in "\x01\x02\x03\x04"]
+    if all(marks):
+        intact.add(index)
+    soh, stx, etx, eot = marks
+    messages.append(f"{soh}byn{index % 10_000:04} {1 + index % 6} pol 200\r\n{index}\r\n"
+                    f"{stx}{text_of(index)}{etx}071045 GMT jan 91{eot}")
+
+feed = "".join(messages).encode()
+stories, fragments = run(feed), run(feed, "--damaged")
+for story in stories:
+    index = int(story["keywords"])
+    assert (story["text"], story["priority"]) == (text_of(index), 1 + index % 6), story
+assert intact == {int(story["keywords"]) for story in stories if not story["lost"]}
+
+# This feed has no filler, so each message is one story or one fragment.
+pieces = sorted(stories + fragments, key=lambda piece: piece["offset"])
+assert [feed[p["offset"]:p["offset"] + p["length"]].decode() for p in pieces] == messages
+
+# A search that started over at each boundary would take hours on these.
+last = b"\x01a001 1 i 1\r\nFlash\r\n\x02Whole.\x03\x04"
+for unit in [b"\x01", b"\x04\r\n", b"a001 1 i 1 ", b"\x03071045 jan 91", b"0", b"a", b"\x16"]:
+    assert [story["text"] for story in run(unit * 300_000 + last)] == ["Whole."], unit
