@@ -21,3 +21,17 @@
 4. Nothing vanishes. Every byte is in one story, in one damaged fragment whose position is
    reported, or in the idle filler between messages.
 5. No feed crashes or hangs the command, and nothing in a feed can pose as the command's own output.
+
+## Other rules
+
+- Filler is NUL, SYN, DEL, space, tab, CR and LF. Anything else between messages is a fragment.
+- A header's line may end with CR, LF or both. If the first line lost both, the story is set aside.
+- The format's limits on the optional information and the keyword line aren't enforced.
+- A trailer of more than 50 bytes, not counting filler at its ends, sets its story aside.
+- A time stamp counts as a clue only with an English month, and a zone of three capitals or none.
+  Any other trailer is still written out as it came.
+- A story that lost its SOH may have a wrong source, if a stray letter came just before it or the
+  capture began inside it.
+- Each field, text and fragment is read as UTF-8 if it's valid as that, and otherwise as Latin-1.
+- The listing indents text, and shows control characters as pictures such as ␂, or as U+FFFD. JSON
+  keeps them, along with the line breaks as they arrived.
