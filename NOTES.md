@@ -11,6 +11,11 @@
    whole run of bytes, from inside one story to inside a later one, what's left is a well-formed
    message, and it's written out. Word counts are estimates and message numbers may skip, so we
    don't set a story aside on the word of either.
+3. **Do two CRs end one header line, or two?** With no keywords after them, they may end the first
+   line and a blank one. Or they're a teleprinter's CR CR LF, after keywords that ran into the first
+   line. We set the story aside if it has optional information, where keywords could hide, and
+   otherwise read a blank line. That's wrong only if a teleprinter's keywords were 1 to 3 digits, and
+   ran into the word count.
 
 ## Rules that must always hold
 

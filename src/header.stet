@@ -108,14 +108,16 @@ spec fn is_space(bytes: [u8], at: Int) -> Bool { 0 <= at < bytes.size and bytes[
 // Reads the bytes between SOH and STX. A line may have lost its CR or its LF. If the first line
 // lost both, nothing says where the keywords begin, so there's no header.
 pub fn parse(bytes: [u8]) -> Header? {
-  (first_line, after) = bytes.cut_in(line_ends)
-  keywords = (try after).trim()
-  has_keyword_line = not keywords.is_empty() or bytes.count(byte => byte == '\n') >= 2
-  if not has_keyword_line or keywords.find_in(line_ends) is not none { return none }
+  line_end = try bytes.find_in(line_ends)
+  first_line = bytes[..line_end]
+  rest = bytes[line_end..]
+  keywords = rest.trim()
+  if keywords.find_in(line_ends) is not none { return none }
 
   ends = try field_ends(first_line, 0)
   information = first_line[ends.word_count..]
   if not (information.is_empty() or information.starts_with(" ")) { return none }
+  if keywords.is_empty() and not is_blank_keyword_line(rest, information) { return none }
 
   Header {
     source: wire.decode(first_line[..ends.source]),
@@ -126,4 +128,16 @@ pub fn parse(bytes: [u8]) -> Header? {
     information: wire.decode(information.trim()),
     keywords: wire.decode(keywords),
   }
+}
+
+// Whether the white space after the first line shows that no keywords were sent. Two CRs may end
+// two lines, or just one, as a teleprinter's CR CR LF does. So they only count if there's no
+// optional information that the keywords could have run into.
+fn is_blank_keyword_line(space: [u8], information: [u8]) -> Bool {
+  ends_two_lines(space) or (information.is_empty() and space.find('\r') != space.find_last('\r'))
+}
+
+// An LF is always the last of a line's end, so a CR or an LF after it ends another line.
+fn ends_two_lines(space: [u8]) -> Bool {
+  space.find('\n') is some(at) and space[at + 1..].find_in(line_ends) is not none
 }

@@ -28,6 +28,17 @@ test "a line may end with CR, LF or both, and the last needs neither" {
   expect parse("byn0178 2 pol 195{first}Bonn Budget{second}")?.keywords == "Bonn Budget"
 }
 
+test "a blank keyword line may end with CR, LF or both, and so may the line before it" {
+  ends = each("\r\n\r\n", "\r\n\r", "\r\n\n", "\r\r\n", "\r\r", "\n\r\n", "\n\r", "\n\n")
+  expect parse("byn0178 2 pol 195{ends}")?.keywords == ""
+}
+
+test "after optional information, only an LF shows that a blank line follows" {
+  expect parse("byn0178 2 pol 195 lead{each("\r\n", "\n")}{each("\r\n", "\r", "\n")}")?.keywords
+    == ""
+  expect parse("byn0178 2 pol 195 leadBonn{each("\r\r\n", "\r\r")}") is none
+}
+
 test "keywords that ran into the first line aren't guessed at" {
   line = each("195Bonn", "195 Bonn", "195 second leadBonn", "1911")
   expect parse("byn0178 2 pol {line}\r\n") is none

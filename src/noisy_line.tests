@@ -34,6 +34,7 @@ data Message {
   body: Body,
   trailer: Trailer,
   has_information: Bool,
+  has_keywords: Bool,
   has_idle_after: Bool,
 }
 
@@ -63,7 +64,7 @@ fn Line.send(edit self, message: Message) {
     category: if index % 2 == 0 { "pol" } else { "i" },
     word_count: 7,
     information: if message.has_information { "second lead" } else { "" },
-    keywords: "Story {index}",
+    keywords: if message.has_keywords { "Story {index}" } else { "" },
   }
 
   fields = "{header.source}{header.number} {header.priority} {header.category} 7"
@@ -129,29 +130,36 @@ test "whatever is dropped, each story is one that was sent, and no intact one is
 type DropRate = Int where 0 <= it <= 8
 
 fn plain_message(body: Body, trailer: Trailer) -> Message {
-  Message { source: :usual, body, trailer, has_information: false, has_idle_after: false }
+  Message {
+    source: :usual,
+    body,
+    trailer,
+    has_information: false,
+    has_keywords: true,
+    has_idle_after: false,
+  }
 }
 
 // Sends two messages and then an intact one. Each of the first two has 8 control characters, with
 // its header's line breaks, and the bits of `lost` say which of the 16 are dropped.
-fn three_messages(body: Body, trailer: Trailer, lost: Int) -> Line {
+fn three_messages(message: Message, lost: Int) -> Line {
   var line = Line { drops: List.filled_by(16, bit => (lost >> bit) & 1 == 1) }
-  for _ in 0..3 { line.send(plain_message(body, trailer)) }
+  for _ in 0..3 { line.send(message) }
   line
 }
 
 test "every combination of losses from two neighbors keeps the rules" {
   set_time_limit(120s)
   trailer = each(Trailer.zoned, Trailer.missing)
-  for lost in 0..(1 << 16) {
-    _ = check_rules(three_messages(:ends_in_word, trailer, lost))
-  }
+  message = Message { ..plain_message(:ends_in_word, trailer), has_keywords: each(true, false) }
+  for lost in 0..(1 << 16) { _ = check_rules(three_messages(message, lost)) }
 }
 
 test "a single loss costs no story, unless it's an STX" {
   bit = each(0..16)
   is_stx = bit % 8 == 2  // The drops are used from the highest bit down.
-  expect check_rules(three_messages(:ends_in_digit, :zoned, 1 << bit)) == if is_stx { 2 } else { 3 }
+  message = Message { ..plain_message(:ends_in_digit, :zoned), has_keywords: each(true, false) }
+  expect check_rules(three_messages(message, 1 << bit)) == if is_stx { 2 } else { 3 }
 }
 
 table Scrap  | text: Str {

@@ -22,6 +22,10 @@ test "a text and a trailer may be empty" {
   expect outcome("<a001 1 i 0\r\nFlash\r\n[]>") == ["Flash: "]
 }
 
+test "a story with a blank keyword line may lose an LF" {
+  expect outcome("<a001 1 i 1\r\n\r[x]>") == [": x"]
+}
+
 test "noise between stories is set aside, with its position" {
   pieces = split(encoded("{budget}#?!{storm}")).list()
   noise = Span { start: budget.size, end: budget.size + 3 }
