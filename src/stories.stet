@@ -89,10 +89,7 @@ fn piece_at(stream: [u8], start: Size) -> Piece {
       and is_unbroken_text(stream, story.text.start, story.text.end)
   }
 
-  // A text that ends at an ETX has all the bytes up to it, and any other is marked as recovered.
-  claim if result.content is :story(story) {
-    story.lost.has(:etx) or stream.get(story.text.end) == etx
-  }
+  claim if result.content is :story(story) { is_framed_as_marked(stream, result.span, story) }
 
   span = Span { start, end: boundaries.piece_end(stream, start) }
   if wire.is_filler(span.of(stream)) { return Piece { span, content: :filler } }
@@ -142,6 +139,25 @@ spec fn is_unbroken_text(stream: [u8], start: Int, end: Int) -> Bool {
   }
 }
 
+// Each framing character is in its place unless it's marked as lost, and none is anywhere else, be
+// it in the header, the text or the trailer. The trailer has all that's left after the text.
+spec fn is_framed_as_marked(stream: [u8], span: Span, story: Story) -> Bool {
+  (text, trailer) = (story.text, story.trailer)
+  span.start < text.start
+    and text.end < span.end <= stream.size
+    and story.lost.has(:soh) == (stream[span.start] != soh)
+    and story.lost.has(:etx) == (stream[text.end] != etx)
+    and story.lost.has(:eot) == (stream[span.end - 1] != eot)
+    and trailer.start == (if story.lost.has(:etx) { text.end } else { text.end + 1 })
+    and trailer.end == (if story.lost.has(:eot) { span.end } else { span.end - 1 })
+    and every at in span.start..span.end {
+      (if stream[at] == soh { at == span.start })
+        and (stream[at] == stx) == (at == text.start - 1)
+        and (if stream[at] == etx { at == text.end })
+        and (if stream[at] == eot { at == span.end - 1 })
+    }
+}
+
 // Returns the position of the first `mark` in start..end.
 fn find_mark(stream: [u8], mark: u8, start: Size, end: Size) -> Size? {
   require start <= end <= stream.size
@@ -163,6 +179,7 @@ fn read_story(stream: [u8], span: Span) -> Story {
   if not has_soh and not is_between_messages(stream[..start]) { fail Damage.uncertain_start }
 
   stx_at = find_mark(stream, stx, start, end) else fail Damage.no_text_start
+  if find_mark(stream, etx, start, stx_at) is not none { fail Damage.run_on }
   fields = header.parse(stream[start..stx_at]) else fail Damage.bad_header
   text_start = stx_at + 1
   if find_mark(stream, stx, text_start, end) is not none { fail Damage.run_on }

@@ -61,6 +61,11 @@ test "a second STX or ETX gives away a story whose header is garbled" {
   expect outcome("<a001 2 i 2\r\nA\r\n[One.]????\r\nB\r\nTwo.]>") == ["run_on"]
 }
 
+test "an ETX in a header gives away a story that would get another's text" {
+  expect outcome("<a001 1 i 1\r\nA One.]???? B\r\n[Two.]>") == ["run_on"]
+  expect outcome("<a001 1 i 1 lead A One.]????\r\nB\r\n[Two.]>") == ["run_on"]
+}
+
 test "a trailer can't be longer than the format allows" {
   opening = "<a001 2 i 2\r\nA\r\n[One.]071045 GMT jan 91 "
   expect outcome("{opening}{"N".repeat(32)}\r\n>") == ["A: One."]
