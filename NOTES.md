@@ -16,6 +16,10 @@
    line. We set the story aside if it has optional information, where keywords could hide, and
    otherwise read a blank line. That's wrong only if a teleprinter's keywords were 1 to 3 digits, and
    ran into the word count.
+4. **How loose a shape should count as an agency's own header?** One such as `a002 u pol 4` may have
+   run into a story, but prose such as "A320 a record 12" looks the same. Rules 1 and 2 disagree
+   again. We set the story aside if that shape is in its header or trailer, or begins or ends a line
+   of its text. In the middle of a line it's taken for prose, so a join there isn't noticed.
 
 ## Rules that must always hold
 
@@ -31,6 +35,8 @@
 
 - Filler is NUL, SYN, DEL, space, tab, CR and LF. Anything else between messages is a fragment.
 - A header's line may end with CR, LF or both. If the first line lost both, the story is set aside.
+- An agency's own header is letters and then 2 or more digits, and then, each after a space, one
+  letter or digit, letters, and digits.
 - The format's limits on the optional information and the keyword line aren't enforced.
 - A trailer of more than 50 bytes, not counting filler at its ends, sets its story aside.
 - A time stamp counts as a clue only with an English month, and a zone of three capitals or none.

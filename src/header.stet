@@ -5,7 +5,7 @@
 //
 // The first has the source, message number, priority, category and word count, and the second has
 // the keywords.
-import ./wire
+import ./wire { line_ends }
 
 pub type Priority = Int where 1 <= it <= 6  // 1 is the most urgent.
 
@@ -18,8 +18,6 @@ pub data Header {
   information: Text,
   keywords: Text,
 }
-
-const line_ends = ascii_set("\r\n")
 
 // The positions just after the fields that open a header.
 data FieldEnds { source: Size, number: Size, category: Size, word_count: Size }

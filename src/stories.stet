@@ -2,6 +2,7 @@
 import ./boundaries
 import ./header { Header }
 import ./stamp
+import ./variations
 import ./wire { soh, stx, etx, eot }
 
 // A trailer is a time stamp of 17 characters, a space, and up to 32 that separate messages.
@@ -179,7 +180,7 @@ fn read_story(stream: [u8], span: Span) -> Story {
   if not has_soh and not is_between_messages(stream[..start]) { fail Damage.uncertain_start }
 
   stx_at = find_mark(stream, stx, start, end) else fail Damage.no_text_start
-  if find_mark(stream, etx, start, stx_at) is not none { fail Damage.run_on }
+  if not can_be_one_header(stream[start..stx_at]) { fail Damage.run_on }
   fields = header.parse(stream[start..stx_at]) else fail Damage.bad_header
   text_start = stx_at + 1
   if find_mark(stream, stx, text_start, end) is not none { fail Damage.run_on }
@@ -194,6 +195,7 @@ fn read_story(stream: [u8], span: Span) -> Story {
     (text_start + stamp_at, text_start + stamp_at)
   }
 
+  if variations.has_header_line(stream[text_start..text_end]) { fail Damage.run_on }
   if not can_be_trailer(stream[trailer_start..end]) { fail Damage.run_on }
 
   var lost = List<Mark>()
@@ -220,8 +222,15 @@ fn is_between_messages(before: [u8]) -> Bool {
   trailer.is_empty() or stamp.find(trailer) == (0, trailer.size)
 }
 
+// The header's own message number comes before its first space.
+fn can_be_one_header(bytes: [u8]) -> Bool {
+  not bytes.has(etx) and not variations.has_header(bytes[bytes.find_or_end(' ')..])
+}
+
 fn can_be_trailer(bytes: [u8]) -> Bool {
-  not bytes.has(etx) and bytes.trim_chars(wire.filler).size <= max_trailer_size
+  not bytes.has(etx)
+    and bytes.trim_chars(wire.filler).size <= max_trailer_size
+    and not variations.has_header(bytes)
 }
 
 // A stamp ends a story, so what follows one may be the next, with a header that we don't recognize.

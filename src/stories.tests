@@ -66,6 +66,22 @@ test "an ETX in a header gives away a story that would get another's text" {
   expect outcome("<a001 1 i 1 lead A One.]????\r\nB\r\n[Two.]>") == ["run_on"]
 }
 
+test "an agency's variation isn't joined to a story's trailer, text or header" {
+  feed = each(
+    "<a001 1 i 1\r\nA\r\n[One.]071045 jan 91a002 u i 1\r\nB\r\nKing dead.>",
+    "<a001 1 i 1\r\nA\r\n[One.]071045 jan 91a002 u i 1BKing dead.>",
+    "<a001 1 i 1\r\nA\r\n[One.\r\na002 u pol 4\r\nB\r\nTwo.]>",
+    "<a001 1 i 1\r\nA\r\n[One.a002 u pol 4\r\nB\r\nTwo.071045 jan 91>",
+    "<a001 1 i 1\r\nAOne.a002 u pol 4B\r\n[Two.]>",
+  )
+  expect outcome(feed + storm) == ["run_on", "Storm: It blew."]
+}
+
+test "prose in the middle of a line isn't taken for an agency's variation" {
+  text = "It sold the A320 a record 12 times."
+  expect outcome(budget.replace("It passed.", text)) == ["Bonn: {text}"]
+}
+
 test "a trailer can't be longer than the format allows" {
   opening = "<a001 2 i 2\r\nA\r\n[One.]071045 GMT jan 91 "
   expect outcome("{opening}{"N".repeat(32)}\r\n>") == ["A: One."]

@@ -7,6 +7,8 @@ pub const stx: u8 = 0x02  // start of text
 pub const etx: u8 = 0x03  // end of text
 pub const eot: u8 = 0x04  // end of transmission
 
+pub const line_ends = ascii_set("\r\n")
+
 // What an idle line sends: NUL, SYN, DEL and white space.
 pub const filler = ascii_set_where(byte => byte is 0x00 | 0x16 | 0x7f | ' ' | '\t' | '\r' | '\n')
 
