@@ -115,7 +115,13 @@ pub fn parse(bytes: [u8]) -> Header? {
   ends = try field_ends(first_line, 0)
   information = first_line[ends.word_count..]
   if not (information.is_empty() or information.starts_with(" ")) { return none }
-  if keywords.is_empty() and not is_blank_keyword_line(rest, information) { return none }
+
+  space = rest[..rest.size - rest.trim_start().size]
+  if keywords.is_empty() {
+    if not is_blank_keyword_line(space, information) { return none }
+  } else if ends_two_lines(space) {
+    return none  // The keyword line was blank, and these words are on a third.
+  }
 
   Header {
     source: wire.decode(first_line[..ends.source]),

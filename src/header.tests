@@ -45,7 +45,7 @@ test "keywords that ran into the first line aren't guessed at" {
 }
 
 test "a third line isn't part of a header" {
-  expect parse("byn0178 2 pol 195\r\nBonn\r\nThe budget passed.\r\n") is none
+  expect parse("byn0178 2 pol 195\r\n{each("Bonn", "")}\r\nThe budget passed.\r\n") is none
 }
 
 test "a field of the wrong size or kind is refused" {

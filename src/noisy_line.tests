@@ -3,7 +3,7 @@
 import random
 import ./header { Header }
 import ./samples { encoded }
-import ./stories { Piece }
+import ./stories { Piece, Span }
 
 table Source | letters: Str {
   short      | "a"
@@ -29,7 +29,21 @@ table Trailer | text: Str {
   missing     | ""
 }
 
+// An agency's departures from the format. Some leave a header with only the loose shape of one.
+table Variation   | has_loose_shape: Bool {
+  letter_priority | true
+  short_number    | true
+  long_number     | true
+  long_category   | true
+  zero_priority   | false
+  long_source     | false
+  long_word_count | false
+  extra_line      | false
+  missing_line    | false
+}
+
 data Message {
+  variation: Variation?,
   source: Source,
   body: Body,
   trailer: Trailer,
@@ -38,8 +52,22 @@ data Message {
   has_idle_after: Bool,
 }
 
+type Fate =
+  | comes_through
+  | may_come_through
+  | may_pass_for_standard  // Three lines that lose a line break are, byte for byte, two.
+  | set_aside
+
 // A message as it arrived, and where it lies in the stream.
-data Arrival { start: Int, end: Int, header: Header, text: List<u8>, must_come_through: Bool }
+data Arrival {
+  start: Int,
+  end: Int,
+  header: Header,
+  text: List<u8>,
+  fate: Fate,
+  fields: Span,
+  has_loose_shape: Bool,
+}
 
 type Line { stream: List<u8> = [], arrivals: List<Arrival> = [], drops: List<Bool> }
 
@@ -55,6 +83,34 @@ fn Line.carry(edit self, sent: Str) -> List<u8> {
   arrived
 }
 
+fn fields_of(header: Header, variation: Variation?) -> Text {
+  source = if variation == :long_source { "reuter" } else { header.source }
+  number = match variation {
+    some(:short_number) => "12"
+    some(:long_number) => "12345"
+    else => header.number
+  }
+
+  priority = match variation {
+    some(:letter_priority) => "u"
+    some(:zero_priority) => "0"
+    else => "{header.priority}"
+  }
+
+  category = if variation == :long_category { "sport" } else { header.category }
+  word_count = if variation == :long_word_count { 12345 } else { header.word_count }
+  "{source}{number} {priority} {category} {word_count}"
+}
+
+fn lines_after_fields(header: Header, variation: Variation?) -> Text {
+  first = " {header.information}".trim_end()
+  match variation {
+    some(:missing_line) => "{first}\r\n"
+    some(:extra_line) => "{first}\r\n{header.keywords}\r\nBy our staff\r\n"
+    else => "{first}\r\n{header.keywords}\r\n"
+  }
+}
+
 fn Line.send(edit self, message: Message) {
   index = @arrivals.size
   header = Header {
@@ -67,19 +123,27 @@ fn Line.send(edit self, message: Message) {
     keywords: if message.has_keywords { "Story {index}" } else { "" },
   }
 
-  fields = "{header.source}{header.number} {header.priority} {header.category} 7"
-  opening = "<{"{fields} {header.information}".trim()}\r\n{header.keywords}\r\n["
-  closing = "]{message.trailer.text}>"
-
   start = @stream.size
-  _ = @carry(opening)
+  _ = @carry("<")
+  fields = @carry(fields_of(header, message.variation))
+  fields_span = Span { start: @stream.size - fields.size, end: @stream.size }
+  lines = lines_after_fields(header, message.variation)
+  has_every_lf = @carry(lines).count(byte => byte == '\n') == lines.count("\n")
+  _ = @carry("[")
   text = @carry(message.body.text)
-  _ = @carry(closing)
+  _ = @carry("]{message.trailer.text}>")
   end = @stream.size
 
-  is_intact = end - start == opening.size + message.body.text.size + closing.size
-  must_come_through = is_intact and not message.body.quotes_a_clue
-  @arrivals.push(Arrival { start, end, header, text, must_come_through })
+  sent_size = fields.size + lines.size + message.body.text.size + message.trailer.text.size + 4
+  fate: Fate = match message.variation {
+    none if end - start == sent_size and not message.body.quotes_a_clue => :comes_through
+    none => :may_come_through
+    some(:extra_line) if not has_every_lf => :may_pass_for_standard
+    some(_) => :set_aside
+  }
+
+  has_loose_shape = message.variation?.has_loose_shape else false
+  @arrivals.push(Arrival { start, end, header, text, fate, fields: fields_span, has_loose_shape })
   if message.has_idle_after { _ = @carry("\r\n\u{16}") }
 }
 
@@ -93,6 +157,19 @@ fn expect_tiling(stream: [u8], pieces: [Piece]) {
   expect position == stream.size
 }
 
+// The one join that README.md allows: a variation's header follows a text with no trailer or
+// framing character between them, has no STX after it, and neither begins nor ends a line.
+fn Line.is_hidden_in_text_before(self, index: Int) -> Bool {
+  next = @arrivals.get(index) else return false
+  text = @arrivals[index - 1].text
+  before = @stream[..next.fields.start].trim_end_chars("\u{16}")
+  next.has_loose_shape
+    and before.ends_with(concat([[2], text]))
+    and not @stream[next.start..next.end].has(2)
+    and before.last() is not some(2 | '\r' | '\n')
+    and @stream.get(next.fields.end) is not some('\r' | '\n')
+}
+
 // Returns how many stories came through.
 fn check_rules(line: Line) -> Int {
   pieces = stories.split(line.stream).list()
@@ -104,13 +181,31 @@ fn check_rules(line: Line) -> Int {
     index = line.arrivals.find_where(sent => sent.start <= story.text.start - 1 < sent.end)
       else panic("a story's STX is in some message")
     sent = line.arrivals[index]
-    expect story.header == sent.header
-    expect story.text.of(line.stream) == sent.text and story.text.end <= sent.end
+    expect sent.fate is not :set_aside and not delivered.has(index)
     delivered.push(index)
+
+    expect story.header
+      == if sent.fate is :may_pass_for_standard {
+        Header {
+          ..sent.header,
+          information: story.header.information,
+          keywords: story.header.keywords,
+        }
+      } else {
+        sent.header
+      }
+
+    if line.is_hidden_in_text_before(index + 1) { continue }
+    expect story.text.of(line.stream) == sent.text and story.text.end <= sent.end
+
+    // A trailer has nothing of the next message, but for the letters by which a source is too long.
+    if line.arrivals.get(index + 1) is some(next) and piece.span.end > next.start {
+      expect line.stream[next.start..piece.span.end] == "reu".bytes
+    }
   }
 
   for index, sent in line.arrivals {
-    if sent.must_come_through { expect delivered.has(index) }
+    if sent.fate is :comes_through { expect delivered.has(index) }
   }
 
   delivered.size
@@ -131,6 +226,7 @@ type DropRate = Int where 0 <= it <= 8
 
 fn plain_message(body: Body, trailer: Trailer) -> Message {
   Message {
+    variation: none,
     source: :usual,
     body,
     trailer,
@@ -153,6 +249,26 @@ test "every combination of losses from two neighbors keeps the rules" {
   trailer = each(Trailer.zoned, Trailer.missing)
   message = Message { ..plain_message(:ends_in_word, trailer), has_keywords: each(true, false) }
   for lost in 0..(1 << 16) { _ = check_rules(three_messages(message, lost)) }
+}
+
+// A join takes four or more losses in a row, which a list of generated messages seldom has.
+test "on a very noisy line, a variation between two stories keeps the rules" {
+  set_time_limit(120s)
+  body = each(Body.lines, Body.empty, Body.ends_in_word)
+  story = plain_message(body, each(Trailer.plain, Trailer.missing))
+  varied = Message {
+    ..story,
+    variation: each(Variation.all),
+    has_information: each(false, true),
+    has_keywords: each(false, true),
+  }
+
+  var rng = random.new(7901)
+  for round in 0..400 {
+    var line = Line { drops: List.filled_by(48, _ => rng.below(8) < 3 + round % 4) }
+    for message in [story, varied, story] { line.send(message) }
+    _ = check_rules(line)
+  }
 }
 
 test "a single loss costs no story, unless it's an STX" {
@@ -190,7 +306,7 @@ test "an intact story comes through from among any wreckage" (
   pieces = stories.split(line.stream).list()
   expect_tiling(line.stream, pieces)
   expect pieces.any(piece => {
-    piece.span == stories.Span { start: sent.start, end: sent.end }
+    piece.span == Span { start: sent.start, end: sent.end }
       and piece.content is :story(story)
       and story.header == sent.header
       and story.text.of(line.stream) == sent.text

@@ -4,6 +4,7 @@ import ./wire { line_ends }
 
 const letters = ascii_set_where(byte => byte.is_letter())
 const digits = ascii_set_where(byte => byte.is_digit())
+const padding = ascii_set_where(byte => wire.filler.has(byte) and not line_ends.has(byte))
 
 // Whether such a header is anywhere in these bytes.
 pub fn has_header(bytes: [u8]) -> Bool {
@@ -14,12 +15,12 @@ pub fn has_header(bytes: [u8]) -> Bool {
   false
 }
 
-// Whether one begins or ends a line of this text. Prose such as "the A320 a record 12 times" has
-// the same loose shape, so the middle of a line doesn't count.
+// Whether one ends a line of this text, or begins one after any filler. Prose such as "the A320 a
+// record 12 times" has the same loose shape, so the middle of a line doesn't count.
 pub fn has_header_line(text: [u8]) -> Bool {
   for number in 1..text.size {
     end = fields_end(text, number) else continue
-    start = text[..number].trim_end_chars(letters).size
+    start = text[..number].trim_end_chars(letters).trim_end_chars(padding).size
     if start == 0 or line_ends.has(text[start - 1]) { return true }
     if end < text.size and line_ends.has(text[end]) { return true }
   }
