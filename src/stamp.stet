@@ -1,5 +1,6 @@
 // The time stamp that opens a trailer: the day, hour and minute, an optional time zone, the month
 // and the year, as in "071045 GMT jan 91". It shows where a story ended when its ETX was lost.
+import ./wire
 
 const months: List<Text> = [
   "jan", "feb", "mar", "apr", "may", "jun", "jul", "aug", "sep", "oct", "nov", "dec",
@@ -39,7 +40,9 @@ fn leading_size(bytes: [u8]) -> Size? {
 pub fn find(bytes: [u8]) -> (Size, Size)? {
   claim if result is some((start, end)) { start < end <= bytes.size }
 
-  for at in 0..bytes.size {
+  var from = 0
+  while wire.next_digit(bytes, from) is some(at) {
+    from = at + 1
     if leading_size(bytes[at..]) is some(size) { return (at, at + size) }
   }
 

@@ -1,14 +1,15 @@
 // Finds headers with an agency's own priority code or field sizes, such as "reut01234 u sport 80".
 // We can't read those messages, but have to notice one that ran into a story.
-import ./wire { line_ends }
+import ./wire { digits, line_ends, next_digit }
 
 const letters = ascii_set_where(byte => byte.is_letter())
-const digits = ascii_set_where(byte => byte.is_digit())
 const padding = ascii_set_where(byte => wire.filler.has(byte) and not line_ends.has(byte))
 
 // Whether such a header is anywhere in these bytes.
 pub fn has_header(bytes: [u8]) -> Bool {
-  for number in 1..bytes.size {
+  var from = 1
+  while next_digit(bytes, from) is some(number) {
+    from = number + 1
     if fields_end(bytes, number) is not none { return true }
   }
 
@@ -18,7 +19,9 @@ pub fn has_header(bytes: [u8]) -> Bool {
 // Whether one ends a line of this text, or begins one after any filler. Prose such as "the A320 a
 // record 12 times" has the same loose shape, so the middle of a line doesn't count.
 pub fn has_header_line(text: [u8]) -> Bool {
-  for number in 1..text.size {
+  var from = 1
+  while next_digit(text, from) is some(number) {
+    from = number + 1
     end = fields_end(text, number) else continue
     start = text[..number].trim_end_chars(letters).trim_end_chars(padding).size
     if start == 0 or line_ends.has(text[start - 1]) { return true }
@@ -28,8 +31,7 @@ pub fn has_header_line(text: [u8]) -> Bool {
   false
 }
 
-// If a header's message number starts here, returns where its word count ends. The search starts
-// from the number, since digits are rare in a text.
+// If a header's message number starts here, returns where its word count ends.
 fn fields_end(bytes: [u8], number: Size) -> Size? {
   require 0 < number < bytes.size
 
