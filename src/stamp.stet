@@ -7,6 +7,8 @@ const months: List<Text> = [
 ]
 
 fn is_in_range(digits: [u8], low: Int, high: Int) -> Bool {
+  claim if digits.size == 2 { result == is_two_digits(digits, 0, low, high) }
+
   digits.parse_digits(10) is some(number) and low <= number <= high
 }
 
@@ -28,6 +30,13 @@ fn starts_with_month_and_year(bytes: [u8]) -> Bool {
     and months.any(month => bytes.starts_with_no_case_ascii(month))
 }
 
+fn stamp_end(bytes: [u8], at: Size) -> Size? {
+  require at <= bytes.size
+  claim if result is some(end) { is_stamp(bytes, at, end) } else { not starts_stamp(bytes, at) }
+
+  at + try leading_size(bytes[at..])
+}
+
 // Returns the size of the stamp that these bytes begin with.
 fn leading_size(bytes: [u8]) -> Size? {
   if not starts_with_time(bytes) { return none }
@@ -39,14 +48,66 @@ fn leading_size(bytes: [u8]) -> Size? {
 // Returns where the first stamp starts and ends.
 pub fn find(bytes: [u8]) -> (Size, Size)? {
   claim if result is some((start, end)) { start < end <= bytes.size }
+  claim if result is some((start, end)) {
+    is_stamp(bytes, start, end) and every at in 0..start { not starts_stamp(bytes, at) }
+  } else {
+    every at in 0..bytes.size { not starts_stamp(bytes, at) }
+  }
 
   var from = 0
   while wire.next_digit(bytes, from) is some(at) {
+    invariant every before in 0..from { not starts_stamp(bytes, before) }
+
     from = at + 1
-    if leading_size(bytes[at..]) is some(size) { return (at, at + size) }
+    if stamp_end(bytes, at) is some(end) { return (at, end) }
   }
 
   none
+}
+
+// What a stamp is, byte by byte.
+pub spec fn is_stamp(bytes: [u8], start: Int, end: Int) -> Bool {
+  0 <= start
+    and start + 13 <= end <= bytes.size
+    and is_two_digits(bytes, start, 1, 31)
+    and is_two_digits(bytes, start + 2, 0, 23)
+    and is_two_digits(bytes, start + 4, 0, 59)
+    and bytes[start + 6] == ' '
+    and (end == start + 13 or (end == start + 17 and is_zone(bytes, start + 7)))
+    and bytes[end - 7] == ' '
+    and is_month(bytes[end - 6], bytes[end - 5], bytes[end - 4])
+    and bytes[end - 3] == ' '
+    and is_two_digits(bytes, end - 2, 0, 99)
+}
+
+pub spec fn starts_stamp(bytes: [u8], at: Int) -> Bool {
+  is_stamp(bytes, at, at + 13) or is_stamp(bytes, at, at + 17)
+}
+
+spec fn is_two_digits(bytes: [u8], at: Int, low: Int, high: Int) -> Bool {
+  0 <= at <= bytes.size - 2
+    and bytes[at].is_digit()
+    and bytes[at + 1].is_digit()
+    and low <= 10 * (bytes[at] - '0') + (bytes[at + 1] - '0') <= high
+}
+
+spec fn is_zone(bytes: [u8], at: Int) -> Bool {
+  0 <= at <= bytes.size - 3 and every i in at..at + 3 { bytes[i] is 'A'..='Z' }
+}
+
+spec fn is_month(first: u8, second: u8, third: u8) -> Bool {
+  (first.lower_ascii(), second.lower_ascii(), third.lower_ascii()) is ('j', 'a', 'n')
+    | ('f', 'e', 'b')
+    | ('m', 'a', 'r')
+    | ('a', 'p', 'r')
+    | ('m', 'a', 'y')
+    | ('j', 'u', 'n')
+    | ('j', 'u', 'l')
+    | ('a', 'u', 'g')
+    | ('s', 'e', 'p')
+    | ('o', 'c', 't')
+    | ('n', 'o', 'v')
+    | ('d', 'e', 'c')
 }
 
 expect find("071045 GMT jan 91") == (0, 17)
