@@ -106,6 +106,12 @@ spec fn is_space(bytes: [u8], at: Int) -> Bool { 0 <= at < bytes.size and bytes[
 // Reads the bytes between SOH and STX. A line may have lost its CR or its LF. If the first line
 // lost both, nothing says where the keywords begin, so there's no header.
 pub fn parse(bytes: [u8]) -> Header? {
+  claim if result is some(header) { opens_with_fields_of(bytes, header) }
+  claim if result is some(header) { header.keywords == wire.decode(keyword_line(bytes)) }
+  claim if result is not none {
+    not keyword_line(bytes).has('\r') and not keyword_line(bytes).has('\n')
+  }
+
   line_end = try bytes.find_in(line_ends)
   first_line = bytes[..line_end]
   rest = bytes[line_end..]
@@ -144,4 +150,27 @@ fn is_blank_keyword_line(space: [u8], information: [u8]) -> Bool {
 // An LF is always the last of a line's end, so a CR or an LF after it ends another line.
 fn ends_two_lines(space: [u8]) -> Bool {
   space.find('\n') is some(at) and space[at + 1..].find_in(line_ends) is not none
+}
+
+// The bytes begin with this header's source and number, and then its priority and category, each
+// between spaces. None of them has a space of its own, so none can be taken from another's place.
+pub spec fn opens_with_fields_of(bytes: [u8], header: Header) -> Bool {
+  number = header.source.size
+  priority = number + header.number.size + 1
+  category = priority + 2
+  are_letters(bytes, 0, header.source.size)
+    and appears_at(bytes, header.source.bytes, 0)
+    and are_digits(bytes, number, header.number.size)
+    and appears_at(bytes, header.number.bytes, number)
+    and is_space(bytes, priority - 1)
+    and is_space(bytes, priority + 1)
+    and bytes[priority] == '0' + header.priority
+    and are_letters(bytes, category, header.category.size)
+    and appears_at(bytes, header.category.bytes, category)
+    and is_space(bytes, category + header.category.size)
+}
+
+// All that follows the first line, without the white space around it.
+pub spec fn keyword_line(bytes: [u8]) -> [u8] {
+  bytes[(bytes.find_where(byte => byte is '\r' | '\n') else bytes.size)..].trim()
 }

@@ -92,6 +92,13 @@ fn piece_at(stream: [u8], start: Size) -> Piece {
 
   claim if result.content is :story(story) { is_framed_as_marked(stream, result.span, story) }
 
+  // A story's priority, category and keywords are those in the bytes before its own STX.
+  claim if result.content is :story(story) {
+    own = stream[(if stream[start] == soh { start + 1 } else { start })..story.text.start - 1]
+    header.opens_with_fields_of(own, story.header)
+      and story.header.keywords == wire.decode(header.keyword_line(own))
+  }
+
   span = Span { start, end: boundaries.piece_end(stream, start) }
   if wire.is_filler(span.of(stream)) { return Piece { span, content: :filler } }
 

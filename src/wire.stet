@@ -21,7 +21,12 @@ pub fn next_digit(bytes: [u8], from: Size) -> Size? {
 }
 
 // Decodes UTF-8, or else Latin-1, which older feeds use and in which any bytes are valid.
-pub fn decode(bytes: [u8]) -> Text { bytes.utf8() else Text.from_latin1(bytes) }
+pub fn decode(bytes: [u8]) -> Text {
+  claim if bytes.utf8() is not none { result.bytes == bytes }
+  claim if every byte in bytes { byte < 0x80 } { result.bytes == bytes }
+
+  bytes.utf8() else Text.from_latin1(bytes)
+}
 
 expect decode("Zürich".bytes) == "Zürich"
 expect decode(['Z', 0xfc, 'r']) == "Zür"
