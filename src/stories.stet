@@ -90,6 +90,13 @@ fn piece_at(stream: [u8], start: Size) -> Piece {
       and is_unbroken_text(stream, story.text.start, story.text.end)
   }
 
+  claim if result.content is :story(story) {
+    own = stream[start..story.text.start - 1]
+    not variations.holds_header(own[own.find_or_end(' ')..])
+      and not variations.holds_header_line(story.text.of(stream))
+      and not variations.holds_header(story.trailer.of(stream))
+  }
+
   claim if result.content is :story(story) { is_framed_as_marked(stream, result.span, story) }
 
   // A story's priority, category and keywords are those in the bytes before its own STX.

@@ -7,8 +7,14 @@ const padding = ascii_set_where(byte => wire.filler.has(byte) and not line_ends.
 
 // Whether such a header is anywhere in these bytes.
 pub fn has_header(bytes: [u8]) -> Bool {
+  claim result == holds_header(bytes)
+
   var from = 1
   while next_digit(bytes, from) is some(number) {
+    invariant every at: Fields {
+      if at.number < from { not is_header(bytes, at) }
+    }
+
     from = number + 1
     if fields_end(bytes, number) is not none { return true }
   }
@@ -19,21 +25,56 @@ pub fn has_header(bytes: [u8]) -> Bool {
 // Whether one ends a line of this text, or begins one after any filler. Prose such as "the A320 a
 // record 12 times" has the same loose shape, so the middle of a line doesn't count.
 pub fn has_header_line(text: [u8]) -> Bool {
+  claim result == holds_header_line(text)
+
   var from = 1
   while next_digit(text, from) is some(number) {
+    invariant every at: Fields {
+      if at.number < from { not is_header_line(text, at) }
+    }
+
     from = number + 1
     end = fields_end(text, number) else continue
-    start = text[..number].trim_end_chars(letters).trim_end_chars(padding).size
-    if start == 0 or line_ends.has(text[start - 1]) { return true }
+    if source_begins_line(text, number) { return true }
     if end < text.size and line_ends.has(text[end]) { return true }
   }
 
   false
 }
 
+fn source_begins_line(text: [u8], number: Size) -> Bool {
+  require number <= text.size
+  claim every at: Fields {
+    if at.number == number and is_header(text, at) {
+      if result { holds_header_line(text) } else { not begins_line(text, at.source) }
+    }
+  }
+
+  source = text[..number].trim_end_chars(letters).size
+  line = text[..source].trim_end_chars(padding).size
+  prove every at: Fields {
+    if at.number == number and is_header(text, at) { is_header(text, Fields { ..at, source }) }
+  }
+
+  line == 0 or line_ends.has(text[line - 1])
+}
+
 // If a header's message number starts here, returns where its word count ends.
 fn fields_end(bytes: [u8], number: Size) -> Size? {
   require 0 < number < bytes.size
+  claim every at: Fields {
+    if at.number == number and is_header(bytes, at) {
+      result is some(end)
+        and at.end <= end <= bytes.size
+        and (at.end == end or bytes[at.end].is_digit())
+    }
+  }
+
+  claim if result is some(end) {
+    any at: Fields {
+      at.number == number and at.end == end and is_header(bytes, at)
+    }
+  }
 
   if not (bytes[number].is_digit() and bytes[number - 1].is_letter()) { return none }
   number_end = bytes.skip(number, digits)
@@ -47,5 +88,47 @@ fn fields_end(bytes: [u8], number: Size) -> Size? {
   if category_end == category or bytes.get(category_end) != ' ' { return none }
 
   end = bytes.skip(category_end + 1, digits)
-  if end == category_end + 1 { none } else { end }
+  if end == category_end + 1 { return none }
+
+  prove is_header(bytes, Fields { source: number - 1, number, number_end, category_end, end })
+  end
+}
+
+// Where a header's source and number start, and where its number, category and word count end.
+spec data Fields { source: Int, number: Int, number_end: Int, category_end: Int, end: Int }
+
+// Letters and 2 or more digits, and then, each after a space, a letter or digit, letters, and
+// digits.
+spec fn is_header(bytes: [u8], at: Fields) -> Bool {
+  0 <= at.source < at.number
+    and at.number + 2 <= at.number_end
+    and at.number_end + 3 < at.category_end
+    and at.category_end + 1 < at.end <= bytes.size
+    and (every i in at.source..at.number { bytes[i].is_letter() })
+    and (every i in at.number..at.number_end { bytes[i].is_digit() })
+    and bytes[at.number_end] == ' '
+    and (bytes[at.number_end + 1].is_letter() or bytes[at.number_end + 1].is_digit())
+    and bytes[at.number_end + 2] == ' '
+    and (every i in at.number_end + 3..at.category_end { bytes[i].is_letter() })
+    and bytes[at.category_end] == ' '
+    and (every i in at.category_end + 1..at.end { bytes[i].is_digit() })
+}
+
+spec fn is_header_line(text: [u8], at: Fields) -> Bool {
+  is_header(text, at) and (begins_line(text, at.source) or text.get(at.end) is some('\r' | '\n'))
+}
+
+spec fn begins_line(text: [u8], at: Int) -> Bool {
+  at <= text.size and any line in 0..=at {
+    (line == 0 or text[line - 1] is '\r' | '\n')
+      and every i in line..at { text[i] is 0x00 | 0x16 | 0x7f | ' ' | '\t' }
+  }
+}
+
+pub spec fn holds_header(bytes: [u8]) -> Bool {
+  any at: Fields { is_header(bytes, at) }
+}
+
+pub spec fn holds_header_line(text: [u8]) -> Bool {
+  any at: Fields { is_header_line(text, at) }
 }
