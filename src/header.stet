@@ -106,6 +106,7 @@ spec fn is_space(bytes: [u8], at: Int) -> Bool { 0 <= at < bytes.size and bytes[
 // Reads the bytes between SOH and STX. A line may have lost its CR or its LF. If the first line
 // lost both, nothing says where the keywords begin, so there's no header.
 pub fn parse(bytes: [u8]) -> Header? {
+  claim if is_well_formed(bytes) { result is not none }
   claim if result is some(header) { opens_with_fields_of(bytes, header) }
   claim if result is some(header) { header.keywords == wire.decode(keyword_line(bytes)) }
   claim if result is not none {
@@ -173,4 +174,55 @@ pub spec fn opens_with_fields_of(bytes: [u8], header: Header) -> Bool {
 // All that follows the first line, without the white space around it.
 pub spec fn keyword_line(bytes: [u8]) -> [u8] {
   bytes[(bytes.find_where(byte => byte is '\r' | '\n') else bytes.size)..].trim()
+}
+
+// Where the parts of a header start or end.
+spec data Layout {
+  number: Int,
+  number_end: Int,
+  category_end: Int,
+  information: Int,
+  information_end: Int,
+  keywords: Int,
+  keywords_end: Int,
+}
+
+// A header as README.md and NOTES.md describe it, in words that owe nothing to `parse`.
+pub spec fn is_well_formed(bytes: [u8]) -> Bool {
+  any at: Layout { has_standard_fields(bytes, at) and has_two_lines(bytes, at) }
+}
+
+spec fn has_standard_fields(bytes: [u8], at: Layout) -> Bool {
+  category = at.number_end + 3
+  word_count = at.category_end + 1
+  1 <= at.number <= 3
+    and are_letters(bytes, 0, at.number)
+    and 3 <= at.number_end - at.number <= 4
+    and are_digits(bytes, at.number, at.number_end - at.number)
+    and is_space(bytes, at.number_end)
+    and is_space(bytes, at.number_end + 2)
+    and bytes[at.number_end + 1] is '1'..='6'
+    and 1 <= at.category_end - category <= 3
+    and are_letters(bytes, category, at.category_end - category)
+    and is_space(bytes, at.category_end)
+    and 1 <= at.information - word_count <= 4
+    and are_digits(bytes, word_count, at.information - word_count)
+}
+
+spec fn has_two_lines(bytes: [u8], at: Layout) -> Bool {
+  has_information = at.information < at.information_end
+  is_line(bytes, at.information, at.information_end, at.keywords)
+    and is_line(bytes, at.keywords, at.keywords_end, bytes.size)
+    and (if has_information { bytes[at.information] == ' ' })
+    // A lone CR can't always be told from the blank line after it (NOTES.md, question 3).
+    and (bytes[at.keywords - 1] == '\n'
+      or (any i in at.keywords..at.keywords_end { not bytes[i].is_space() })
+      or (not has_information and bytes[at.keywords_end] == '\r'))
+}
+
+// The bytes in start..end are on one line, and those in end..next are CR, LF or both.
+spec fn is_line(bytes: [u8], start: Int, end: Int, next: Int) -> Bool {
+  0 <= start <= end < next <= bytes.size
+    and (every i in start..end { bytes[i] is not '\r' | '\n' })
+    and bytes[end..next] is ['\r'] | ['\n'] | ['\r', '\n']
 }
