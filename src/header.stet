@@ -177,7 +177,7 @@ pub spec fn keyword_line(bytes: [u8]) -> [u8] {
 }
 
 // Where the parts of a header start or end.
-spec data Layout {
+pub spec data Layout {
   number: Int,
   number_end: Int,
   category_end: Int,
@@ -189,7 +189,11 @@ spec data Layout {
 
 // A header as README.md and NOTES.md describe it, in words that owe nothing to `parse`.
 pub spec fn is_well_formed(bytes: [u8]) -> Bool {
-  any at: Layout { has_standard_fields(bytes, at) and has_two_lines(bytes, at) }
+  any at: Layout { has_layout(bytes, at) }
+}
+
+pub spec fn has_layout(bytes: [u8], at: Layout) -> Bool {
+  has_standard_fields(bytes, at) and has_two_lines(bytes, at)
 }
 
 spec fn has_standard_fields(bytes: [u8], at: Layout) -> Bool {

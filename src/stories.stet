@@ -1,4 +1,6 @@
 // Decides whether each piece of a stream is a story, or has to be set aside.
+part intact
+
 import ./boundaries
 import ./header { Header }
 import ./stamp
@@ -111,40 +113,6 @@ fn piece_at(stream: [u8], start: Size) -> Piece {
 
   story = read_story(stream, span) catch damage { return Piece { span, content: :damaged(damage) } }
   Piece { span, content: :story(story) }
-}
-
-// An intact message comes through whole. Nothing is asked of the bytes before or after it.
-pub proof fn intact_story_comes_through(
-  stream: [u8],
-  soh_at: Size,
-  stx_at: Size,
-  etx_at: Size,
-  eot_at: Size,
-) {
-  require soh_at < stx_at < etx_at < eot_at < stream.size
-  require stream[soh_at] == soh and stream[stx_at] == stx
-  require stream[etx_at] == etx and stream[eot_at] == eot
-  require every at in soh_at + 1..eot_at { at == stx_at or at == etx_at or stream[at] is not 1..=4 }
-  require eot_at - etx_at - 1 <= 50
-  require header.is_shaped_like_header(stream, soh_at + 1)
-  require header.parse(stream[soh_at + 1..stx_at]) is not none
-
-  // It doesn't quote a header or a stamp.
-  require boundaries.holds_one_message_at_most(stream, soh_at, eot_at + 1)
-  require stamp.find(stream[soh_at + 1..etx_at]) is none
-
-  claim piece_at(stream, soh_at).content is :story(story)
-    and story.header == header.parse(stream[soh_at + 1..stx_at])
-    and story.text.start == stx_at + 1
-    and story.text.end == etx_at
-    and story.lost.is_empty()
-
-  prove boundaries.piece_end(stream, soh_at) == eot_at + 1
-  prove find_mark(stream, stx, soh_at + 1, eot_at) == stx_at
-  prove find_mark(stream, stx, stx_at + 1, eot_at) is none
-  prove find_mark(stream, etx, stx_at + 1, eot_at) == etx_at
-  prove can_be_trailer(stream[etx_at + 1..eot_at])
-  prove not wire.is_filler(stream[soh_at..eot_at + 1])
 }
 
 // These bytes follow an STX, and have no framing character and no header among them.

@@ -1,0 +1,106 @@
+// The proof that an intact message comes through. What it asks of the message is stated in bytes,
+// and calls none of the code, so code that grew stricter would break the proof.
+part of stories
+
+// Where a message's four control characters are.
+pub data Marks { soh: Size, stx: Size, etx: Size, eot: Size }
+
+// The split of the whole feed has the message as a story, with its own fields and all of its text.
+// Nothing is asked of the bytes before or after it. This is code, though nothing calls it, so that
+// it can loop over the pieces from the feed's first byte, as the command does.
+pub fn intact_story_comes_through(stream: [u8], at: Marks) -> Piece? {
+  proved require is_intact(stream, at) and quotes_no_clue(stream, at)
+
+  spec own = stream[at.soh + 1..at.stx]
+  claim result is some(piece)
+    and piece.span.start == at.soh
+    and piece.span.end == at.eot + 1
+    and piece.content is :story(story)
+    and header.opens_with_fields_of(own, story.header)
+    and story.header.keywords == wire.decode(header.keyword_line(own))
+    and story.text.start == at.stx + 1
+    and story.text.end == at.etx
+    and story.lost.is_empty()
+
+  for piece in split(stream) {
+    invariant _rest.stream == stream and _rest.position <= at.soh
+
+    if piece.span.start == at.soh {
+      proof intact_piece_is_story(stream, at)
+      return piece
+    }
+  }
+
+  none
+}
+
+pub spec fn is_intact(stream: [u8], at: Marks) -> Bool {
+  at.soh < at.stx < at.etx < at.eot < stream.size
+    and stream[at.soh] == soh
+    and stream[at.stx] == stx
+    and stream[at.etx] == etx
+    and stream[at.eot] == eot
+    and (every i in at.soh + 1..at.eot { i == at.stx or i == at.etx or stream[i] is not 1..=4 })
+    and header.is_well_formed(stream[at.soh + 1..at.stx])
+    and at.eot - at.etx - 1 <= 50
+}
+
+// The message has no second header, and doesn't go on after a stamp (NOTES.md, questions 1 and 4).
+pub spec fn quotes_no_clue(stream: [u8], at: Marks) -> Bool {
+  require at.soh < at.stx < at.etx < at.eot < stream.size
+
+  own = stream[at.soh + 1..at.stx]
+  boundaries.holds_one_message_at_most(stream, at.soh, at.eot + 1)
+    and not variations.holds_header(own[own.find_or_end(' ')..])
+    and not variations.holds_header_line(stream[at.stx + 1..at.etx])
+    and not variations.holds_header(stream[at.etx + 1..at.eot])
+    and ends_at_any_stamp(stream[at.soh + 1..at.etx])
+}
+
+spec fn ends_at_any_stamp(bytes: [u8]) -> Bool {
+  every start: Int, end: Int {
+    if stamp.is_stamp(bytes, start, end) {
+      every i in end..bytes.size { bytes[i] is 0x00 | 0x16 | 0x7f | ' ' | '\t' | '\r' | '\n' }
+    }
+  }
+}
+
+proof fn intact_piece_is_story(stream: [u8], at: Marks) {
+  require is_intact(stream, at) and quotes_no_clue(stream, at)
+
+  claim piece_at(stream, at.soh).span.end == at.eot + 1
+  claim piece_at(stream, at.soh).content is :story(story)
+    and story.text.start == at.stx + 1
+    and story.text.end == at.etx
+    and story.lost.is_empty()
+
+  prove header.is_shaped_like_header(stream, at.soh + 1)
+  prove boundaries.piece_end(stream, at.soh) == at.eot + 1
+  prove find_mark(stream, stx, at.soh + 1, at.eot) == at.stx
+  prove find_mark(stream, stx, at.stx + 1, at.eot) is none
+  prove find_mark(stream, etx, at.stx + 1, at.eot) == at.etx
+  prove can_be_one_header(stream[at.soh + 1..at.stx])
+  prove not continues_after_stamp(stream[at.soh + 1..at.etx])
+  prove can_be_trailer(stream[at.etx + 1..at.eot])
+  prove not wire.is_filler(stream[at.soh..at.eot + 1])
+}
+
+// The proof above would also pass if no message could meet its conditions. This one does.
+pub proof fn some_message_is_intact(stream: [u8]) {
+  require stream == "\u{1}a001 1 i 1\r\nA\r\n\u{2}x\u{3}\u{4}".bytes
+
+  spec at = Marks { soh: 0, stx: 16, etx: 18, eot: 19 }
+  claim is_intact(stream, at) and quotes_no_clue(stream, at)
+
+  layout = header.Layout {
+    number: 1,
+    number_end: 4,
+    category_end: 8,
+    information: 10,
+    information_end: 10,
+    keywords: 12,
+    keywords_end: 13,
+  }
+
+  prove header.has_layout(stream[1..16], layout)
+}
