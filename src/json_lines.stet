@@ -22,6 +22,8 @@ data StoryLine is Json {
 data FragmentLine is Json { offset: Int, length: Int, damage: Text, content: Text }
 
 pub fn story_entry(stream: [u8], span: Span, story: Story) -> Text {
+  require story.text.end <= story.trailer.end <= stream.size
+
   fields = story.header
   line = StoryLine {
     offset: span.start,
@@ -42,6 +44,8 @@ pub fn story_entry(stream: [u8], span: Span, story: Story) -> Text {
 }
 
 pub fn fragment_entry(stream: [u8], span: Span, damage: Damage) -> Text {
+  require span.end <= stream.size
+
   content = wire.decode(span.of(stream))
   json.encode(FragmentLine {
     offset: span.start,

@@ -4,6 +4,8 @@ import ./stories { Damage, Span, Story }
 import ./wire
 
 pub fn story_entry(stream: [u8], span: Span, story: Story) -> Text {
+  require story.text.end <= story.trailer.end <= stream.size
+
   fields = story.header
   var entry = "Story {fields.source}{fields.number} ({position(span)})\n"
   entry.add(field("Priority", "{fields.priority}"))
@@ -17,12 +19,16 @@ pub fn story_entry(stream: [u8], span: Span, story: Story) -> Text {
 }
 
 pub fn fragment_entry(stream: [u8], span: Span, damage: Damage) -> Text {
+  require span.end <= stream.size
+
   "DAMAGED, DO NOT PUBLISH: {damage_summary(stream, span, damage)}\n" + body(span.of(stream))
 }
 
 // One line about a fragment. It has the fragment's header if that survived, so that an editor can
 // tell how urgent the story was, and ask for it again.
 pub fn damage_summary(stream: [u8], span: Span, damage: Damage) -> Text {
+  require span.end <= stream.size
+
   bytes = span.of(stream)
   name = header.opening(bytes.strip_prefix([wire.soh]) else bytes) else "a fragment"
   "{name} ({position(span)}): {damage.explanation}"
@@ -54,6 +60,8 @@ fn body(bytes: [u8]) -> Text {
 // Replaces whatever a terminal would act on, other than a tab. An ASCII control character becomes
 // its picture, such as ␂.
 fn visible(text: Str) -> Text {
+  claim every byte in result.bytes { byte == '\t' or (byte >= 0x20 and byte != 0x7f) }
+
   var shown = ""
   for char in text.chars {
     shown.push_char(

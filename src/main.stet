@@ -1,4 +1,6 @@
 // wiresplit: splits a captured IPTC 7901 feed into stories.
+must not panic
+
 import cli
 import io
 import ./json_lines
@@ -17,6 +19,12 @@ Options is cli.Cli { file as "FILE" }
 // Returns what goes to standard output for this piece. That's either stories or fragments and never
 // both, so that a fragment can't be published along with the stories.
 fn entry(stream: [u8], piece: stories.Piece, options: Options) -> Text? {
+  proved require piece.span.end <= stream.size
+  proved require if piece.content is :story(story) {
+    story.text.end <= story.trailer.end <= stream.size
+  }
+
+  claim terminates
   claim (result is not none)
     == if options.damaged { piece.content is :damaged(_) } else { piece.content is :story(_) }
 
@@ -33,6 +41,8 @@ fn entry(stream: [u8], piece: stories.Piece, options: Options) -> Text? {
 
 // Writes the output, and reports each fragment on standard error. Returns whether there were any.
 fn write_feed(stream: [u8], options: Options, add: fn([u8]) fails io.Error) -> Bool {
+  claim if succeeds { result == (io.print_error called) }
+
   var has_damage = false
   for piece in stories.split(stream) {
     if entry(stream, piece, options) is some(text) { add(text) }

@@ -14,7 +14,12 @@ const max_trailer_size = 50
 pub data Span { start: Size, end: Size } where start <= end
 
 pub fn Span.size(self) -> Size { @end - @start }
-pub fn Span.of(self, stream: [u8]) -> [u8] { stream[@start..@end] }
+
+pub fn Span.of(self, stream: [u8]) -> [u8] {
+  require @end <= stream.size
+
+  stream[@start..@end]
+}
 
 // The control characters that a story can be recovered without. STX isn't one of them: if a line
 // break is lost too, the first line of text looks just like the keywords.
@@ -27,6 +32,8 @@ pub table Mark | label: Str {
 pub data Story { header: Header, text: Span, trailer: Span, lost: List<Mark> }
 
 pub fn Story.trailer_text(self, stream: [u8]) -> Text {
+  require @trailer.end <= stream.size
+
   wire.decode(@trailer.of(stream).trim_chars(wire.filler))
 }
 
