@@ -114,6 +114,21 @@ test "no bytes in a feed can pose as another entry" (noise: List<u8>, as_json: B
   }
 }
 
+test "no character in any part of a story can start a line or act on a terminal" {
+  char =
+    each("\u{8}", "\u{b}", "\u{c}", "\u{1b}", "\u{7f}", "\u{85}", "\u{9b}", "\u{2028}", "\u{202e}")
+  pose = "a{char}Story x"
+  stream = encoded("<a001 1 i 2 {pose}\r\n{pose}\r\n[{pose}]{pose}\nStory y\rStory z>")
+  [piece] = stories.split(stream).list() else panic("the feed is one message")
+  options = Options { file: none, json: false, damaged: false }
+  text = entry(stream, piece, options) else panic("the message is a story")
+
+  expect text.lines().map(line => line.cut(' ').0).join(",")
+    == "Story,Priority:,Category:,Keywords:,Words:,Info:,Trailer:,,,"
+  expect text.chars.all(shown => shown == '\n' or not shown.is_unsafe_to_print())
+  expect entry(stream, piece, Options { ..options, json: true })?.lines().size == 1
+}
+
 test "a missing file or an unknown option exits with 2" with scenarios {
   with_tool(() => {
     expect run_command("x")

@@ -3,14 +3,23 @@
 import json
 import os
 import random
+import re
 import subprocess
 
 
-def run(feed, *options):
-    done = subprocess.run([os.environ["PROGRAM"], "--json", *options],
+def run_command(feed, *options):
+    done = subprocess.run([os.environ["PROGRAM"], *options],
                           input=feed, capture_output=True, timeout=60)
     assert done.returncode == (1 if done.stderr else 0), done.stderr[-500:]
-    return [json.loads(line) for line in done.stdout.splitlines()]
+    return done
+
+
+def run(feed, *options):
+    return [json.loads(line) for line in run_command(feed, "--json", *options).stdout.splitlines()]
+
+
+def position(piece):
+    return f"offset {piece['offset']}, {piece['length']:,} bytes"
 
 
 def text_of(index):
@@ -38,6 +47,14 @@ assert intact == {int(story["keywords"]) for story in stories if not story["lost
 # This feed has no filler, so each message is one story or one fragment.
 pieces = sorted(stories + fragments, key=lambda piece: piece["offset"])
 assert [feed[p["offset"]:p["offset"] + p["length"]].decode() for p in pieces] == messages
+
+# The listing has the same stories, and standard error has the position of every fragment.
+done = run_command(feed)
+heading = r"^Story (\w+) \((.*)\)\nPriority: (.*)\nCategory: (.*)\nKeywords: (.*)"
+assert re.findall(heading, done.stdout.decode(), re.MULTILINE) == [
+    ("byn" + story["number"], position(story), str(story["priority"]), "pol", story["keywords"])
+    for story in stories]
+assert re.findall(r"\((.*)\)", done.stderr.decode()) == [position(piece) for piece in fragments]
 
 # A search that started over at each boundary would take hours on these.
 last = b"\x01a001 1 i 1\r\nFlash\r\n\x02Whole.\x03\x04"

@@ -30,5 +30,20 @@ expect_text out '    It passed.'
 expect_exit 2 "$PROGRAM" missing
 expect_text err 'no such file or folder'
 
+# Lost output exits with 3, whether that shows at the last flush or partway through, and even if
+# something was set aside too.
+without_output() { "$@" >&-; }
+with_full_disk() { "$@" > /dev/full; }
+
+{ printf 'noise'; yes "$(cat feed)" | head -n 40000; } > long
+for file in feed long; do
+  expect_exit 3 without_output "$PROGRAM" "$file"
+  expect_text err 'the output is incomplete'
+  if [ -c /dev/full ]; then
+    expect_exit 3 with_full_disk "$PROGRAM" --json "$file"
+    expect_text err 'the disk is full'
+  fi
+done
+
 expect_exit 0 "$PROGRAM" --help
 expect_text out usage
