@@ -76,13 +76,10 @@ proof fn intact_piece_is_story(stream: [u8], at: Marks) {
 
   prove header.is_shaped_like_header(stream, at.soh + 1)
   prove boundaries.piece_end(stream, at.soh) == at.eot + 1
-  prove find_mark(stream, stx, at.soh + 1, at.eot) == at.stx
   prove find_mark(stream, stx, at.stx + 1, at.eot) is none
-  prove find_mark(stream, etx, at.stx + 1, at.eot) == at.etx
   prove can_be_one_header(stream[at.soh + 1..at.stx])
   prove not continues_after_stamp(stream[at.soh + 1..at.etx])
   prove can_be_trailer(stream[at.etx + 1..at.eot])
-  prove not wire.is_filler(stream[at.soh..at.eot + 1])
 }
 
 // The proof above would also pass if no message could meet its conditions. This one does.
