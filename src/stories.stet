@@ -108,6 +108,12 @@ fn piece_at(stream: [u8], start: Size) -> Piece {
 
   claim if result.content is :story(story) { is_framed_as_marked(stream, result.span, story) }
 
+  // A text that lost its ETX ends where a stamp begins.
+  claim if result.content is :story(story) and story.lost.has(:etx) {
+    rest = stream[story.text.start..story.trailer.end]
+    stamp.starts_stamp(rest, story.text.size())
+  }
+
   // A story's priority, category and keywords are those in the bytes before its own STX.
   claim if result.content is :story(story) {
     own = stream[(if stream[start] == soh { start + 1 } else { start })..story.text.start - 1]
