@@ -51,9 +51,9 @@ where 1 is the most urgent), a category (1 to 3 letters) and a word count (1 to 
 keyword line may be blank. The trailer's time stamp, or just its zone, may be missing.
 
 Left out: agency variations, such as other priority codes, other field sizes, and extra or missing
-header lines (such messages are set aside); the meanings of category codes; splitting the keyword
-line, since agencies separate keywords differently; typesetting codes; and character sets other
-than UTF-8 and Latin-1.
+header lines (such messages are set aside, but see Limits); the meanings of category codes;
+splitting the keyword line, since agencies separate keywords differently; typesetting codes; and
+character sets other than UTF-8 and Latin-1.
 
 ## How it recovers
 
@@ -69,23 +69,56 @@ the middle of a line. Then each piece is judged:
 
 So if ETX, EOT and SOH are all lost between two stories, both are set aside.
 
-**Two limits.** A story that quotes a whole header, or goes on after a time stamp, looks like two
-stories run together, and is set aside even if it's intact. And the clues are printable text, so a
-dropout that removes a trailer and the next header along with their control characters isn't noticed.
+A story is also set aside if it holds a header with an agency's own priority code or field sizes,
+such as `a002 u pol 4`: in its header or trailer, or at the start or end of a line of its text.
+
+### Limits
+
+Some damage leaves, byte for byte, a well-formed message. So these are set aside even if intact:
+
+- A story that quotes a whole header, or goes on after a time stamp.
+- One with the shape of an agency's header in the places above, even by chance, as in a line that
+  begins "A320 a record 12".
+
+And these aren't noticed:
+
+- Two texts are joined if ETX, EOT, SOH and STX are all lost between them, the first has no time
+  stamp, and the second has an agency's header that is left neither beginning nor ending a line.
+- A header that's garbled, or varies beyond the shape in NOTES.md, is no clue at all. If four framing
+  characters in a row are lost too, its message can be joined to the story before it.
+- A dropout that removes a trailer and the next header along with their control characters.
+- A header with an extra line that also loses a line break is read as two lines, with wrong keywords.
 
 ## What's proved, and what's tested
 
 Proved, for every feed:
 
-- The bytes taken as a story's text are one unbroken run after an STX, with no SOH, STX, ETX or EOT
-  and nothing shaped like a header among them. So they never run into a message whose header fields
-  arrived. Unless the story is marked as having lost its ETX, they run all the way to one.
-- A message with all four control characters, a readable header and a trailer of up to 50 bytes is
-  taken as a story with all its text, whatever surrounds it, unless it quotes a header or a stamp.
-- The pieces cover the feed with no gap or overlap, and only idle bytes are classed as filler.
-- Splitting always ends, and never crashes.
+- **No mixing.** A story is one unbroken run of the feed. It has each of SOH, STX, ETX and EOT in its
+  place unless that one is marked as lost, and nowhere else in its header, text or trailer. It holds
+  no second header of the standard shape, and no agency's header in the places named above. Its text
+  runs from its STX to its ETX, or to a time stamp if the ETX was lost.
+- **Intact stories come through.** The split of the whole feed has each intact message as a story
+  with all its text, whatever surrounds it, apart from the two kinds under Limits. Intact means all
+  four control characters, a trailer of up to 50 bytes, and a header as described above, whose lines
+  end with CR, LF or both. If a lone CR comes before a blank keyword line, the header has to have a
+  second CR and no optional information. These conditions are stated in bytes, and not by the
+  program's own readers.
+- **Its own fields.** A story's source, number, priority and category are the bytes that its header
+  opens with. Its keywords are decoded from the one line between that header's first line and its STX.
+- **Nothing vanishes.** The pieces cover the feed with no gap or overlap, and only idle bytes are
+  classed as filler.
+- **No crash.** The command never panics, from reading its options to writing its output, though it
+  can run out of memory. Finding each piece and formatting its entry always end.
 
-Only tested: reading the header's values, finding time stamps, which damaged stories are recovered
-and that their text is complete, decoding characters, and the output. The tests compare the splitter
-with a model of a noisy line, try all 65,536 ways for two neighboring stories to lose their framing
+The first four stop at the pieces that the splitter returns. Only tested:
+
+- That the listing, the JSON and standard error show those pieces, that nothing in a feed can pose as
+  an entry, and the exit codes.
+- Which damaged stories are recovered, and that one that lost its ETX has all its text.
+- That messages with agency variations are set aside.
+- The word count, the optional information, and decoding Latin-1.
+- That awkward feeds don't make the command slow.
+
+The tests compare the splitter with a model of a noisy line, which also sends blank keyword lines and
+nine agency variations. They try all 65,536 ways for two neighboring stories to lose their framing
 and header line breaks, and run the built command on a noisy feed of 20,000 stories.
