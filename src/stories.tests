@@ -77,6 +77,17 @@ test "an agency's variation isn't joined to a story's trailer, text or header" {
   expect outcome(feed + storm) == ["run_on", "Storm: It blew."]
 }
 
+test "an agency's variation that doesn't stand between words isn't taken for prose" {
+  text = each(
+    "It passed todaya002 u pol 4 \r\nB\r\nTwo.",
+    "It passed todaya002 u pol 4",
+    "One.a002 u pol 4 lead\r\nB\r\nTwo.",
+    "One.\r\n\u{c}a002 u pol 4 lead\r\nB\r\nTwo.",
+    "One.\r\n071045 CEST jul 91a002 u pol 4 lead\r\nB\r\nTwo.",
+  )
+  expect outcome("<a001 1 i 1\r\nA\r\n[{text}]>{storm}") == ["run_on", "Storm: It blew."]
+}
+
 test "prose in the middle of a line isn't taken for an agency's variation" {
   text = "It sold the A320 a record 12 times."
   expect outcome(budget.replace("It passed.", text)) == ["Bonn: {text}"]
