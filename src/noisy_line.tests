@@ -16,6 +16,7 @@ table Body      | text: Str                            | quotes_a_clue: Bool {
   lines         | "It passed.\r\n\r\nThe vote was close.\r\n" | false
   empty         | ""                                   | false
   ends_in_word  | "It passed today"                    | false
+  ends_in_stop  | "It passed."                         | false
   ends_in_digit | "It ended 2-1"                       | false
   cites_number  | "This corrects byn0170\r\n"          | false
   quotes_header | "Kill:\r\nbyn0170 2 pol 80\r\nBonn\r\nNow." | true
@@ -26,7 +27,15 @@ table Trailer | text: Str {
   zoned       | "071045 GMT jan 91"
   plain       | "071045 Jan 91\r\n"
   separated   | "071045 GMT jan 91 NNNN"
+  foreign     | "071045 MEZ mrz 91"
   missing     | ""
+}
+
+// What follows the word count on a header's first line.
+table Information | text: Str {
+  missing         | ""
+  blank           | " "
+  lead            | " second lead"
 }
 
 // An agency's departures from the format. Some leave a header with only the loose shape of one.
@@ -47,7 +56,7 @@ data Message {
   source: Source,
   body: Body,
   trailer: Trailer,
-  has_information: Bool,
+  information: Information,
   has_keywords: Bool,
   has_idle_after: Bool,
 }
@@ -102,9 +111,9 @@ fn fields_of(header: Header, variation: Variation?) -> Text {
   "{source}{number} {priority} {category} {word_count}"
 }
 
-fn lines_after_fields(header: Header, variation: Variation?) -> Text {
-  first = " {header.information}".trim_end()
-  match variation {
+fn lines_after_fields(header: Header, message: Message) -> Text {
+  first = message.information.text
+  match message.variation {
     some(:missing_line) => "{first}\r\n"
     some(:extra_line) => "{first}\r\n{header.keywords}\r\nBy our staff\r\n"
     else => "{first}\r\n{header.keywords}\r\n"
@@ -119,7 +128,7 @@ fn Line.send(edit self, message: Message) {
     priority: 1 + index % 6,
     category: if index % 2 == 0 { "pol" } else { "i" },
     word_count: 7,
-    information: if message.has_information { "second lead" } else { "" },
+    information: message.information.text.trim(),
     keywords: if message.has_keywords { "Story {index}" } else { "" },
   }
 
@@ -127,7 +136,7 @@ fn Line.send(edit self, message: Message) {
   _ = @carry("<")
   fields = @carry(fields_of(header, message.variation))
   fields_span = Span { start: @stream.size - fields.size, end: @stream.size }
-  lines = lines_after_fields(header, message.variation)
+  lines = lines_after_fields(header, message)
   has_every_lf = @carry(lines).count(byte => byte == '\n') == lines.count("\n")
   _ = @carry("[")
   text = @carry(message.body.text)
@@ -157,17 +166,17 @@ fn expect_tiling(stream: [u8], pieces: [Piece]) {
   expect position == stream.size
 }
 
-// The one join that README.md allows: a variation's header follows a text with no trailer or
-// framing character between them, has no STX after it, and neither begins nor ends a line.
+// The one join that README.md allows: a variation's header runs straight on from the last word of a
+// text, has more after it on its line, and has no STX.
 fn Line.is_hidden_in_text_before(self, index: Int) -> Bool {
   next = @arrivals.get(index) else return false
   text = @arrivals[index - 1].text
-  before = @stream[..next.fields.start].trim_end_chars("\u{16}")
+  after = @stream[next.fields.end..].trim_start_chars(" ")
   next.has_loose_shape
-    and before.ends_with(concat([[2], text]))
+    and @stream[..next.fields.start].ends_with(concat([[2], text]))
+    and text.last() is some('a'..='z')
+    and after.first() is not some(3 | '\r' | '\n')
     and not @stream[next.start..next.end].has(2)
-    and before.last() is not some(2 | '\r' | '\n')
-    and @stream.get(next.fields.end) is not some('\r' | '\n')
 }
 
 // Returns how many stories came through.
@@ -230,7 +239,7 @@ fn plain_message(body: Body, trailer: Trailer) -> Message {
     source: :usual,
     body,
     trailer,
-    has_information: false,
+    information: :missing,
     has_keywords: true,
     has_idle_after: false,
   }
@@ -254,12 +263,12 @@ test "every combination of losses from two neighbors keeps the rules" {
 // A join takes four or more losses in a row, which a list of generated messages seldom has.
 test "on a very noisy line, a variation between two stories keeps the rules" {
   set_time_limit(120s)
-  body = each(Body.lines, Body.empty, Body.ends_in_word)
-  story = plain_message(body, each(Trailer.plain, Trailer.missing))
+  body = each(Body.lines, Body.empty, Body.ends_in_word, Body.ends_in_stop)
+  story = plain_message(body, each(Trailer.plain, Trailer.foreign, Trailer.missing))
   varied = Message {
     ..story,
     variation: each(Variation.all),
-    has_information: each(false, true),
+    information: each(Information.all),
     has_keywords: each(false, true),
   }
 

@@ -25,12 +25,12 @@ pub fn has_header(bytes: [u8]) -> Bool {
 // Whether one ends a line of this text, or begins one after any filler. Prose such as "the A320 a
 // record 12 times" has the same loose shape, so the middle of a line doesn't count.
 pub fn has_header_line(text: [u8]) -> Bool {
-  claim result == holds_header_line(text)
+  claim result == holds_header_outside_prose(text)
 
   var from = 1
   while next_digit(text, from) is some(number) {
     invariant every at: Fields {
-      if at.number < from { not is_header_line(text, at) }
+      if at.number < from { not is_header_outside_prose(text, at) }
     }
 
     from = number + 1
@@ -46,7 +46,7 @@ fn source_begins_line(text: [u8], number: Size) -> Bool {
   require number <= text.size
   claim every at: Fields {
     if at.number == number and is_header(text, at) {
-      if result { holds_header_line(text) } else { not begins_line(text, at.source) }
+      if result { holds_header_outside_prose(text) } else { not begins_line(text, at.source) }
     }
   }
 
@@ -114,8 +114,16 @@ spec fn is_header(bytes: [u8], at: Fields) -> Bool {
     and (every i in at.category_end + 1..at.end { bytes[i].is_digit() })
 }
 
-spec fn is_header_line(text: [u8], at: Fields) -> Bool {
-  is_header(text, at) and (begins_line(text, at.source) or text.get(at.end) is some('\r' | '\n'))
+// A header that can't be part of a sentence.
+spec fn is_header_outside_prose(text: [u8], at: Fields) -> Bool {
+  is_header(text, at) and not is_between_words(text, at)
+}
+
+// There's more on the line at both sides, and a space before the word that the source is in.
+spec fn is_between_words(text: [u8], at: Fields) -> Bool {
+  text.get(at.source - 1) is some(' ' | '\t' | 'a'..='z' | 'A'..='Z')
+    and not begins_line(text, at.source)
+    and not ends_line(text, at.end)
 }
 
 spec fn begins_line(text: [u8], at: Int) -> Bool {
@@ -125,10 +133,17 @@ spec fn begins_line(text: [u8], at: Int) -> Bool {
   }
 }
 
+spec fn ends_line(text: [u8], at: Int) -> Bool {
+  0 <= at and any end in at..=text.size {
+    (end == text.size or text[end] is '\r' | '\n')
+      and every i in at..end { text[i] is 0x00 | 0x16 | 0x7f | ' ' | '\t' }
+  }
+}
+
 pub spec fn holds_header(bytes: [u8]) -> Bool {
   any at: Fields { is_header(bytes, at) }
 }
 
-pub spec fn holds_header_line(text: [u8]) -> Bool {
-  any at: Fields { is_header_line(text, at) }
+pub spec fn holds_header_outside_prose(text: [u8]) -> Bool {
+  any at: Fields { is_header_outside_prose(text, at) }
 }
