@@ -18,8 +18,11 @@
    ran into the word count.
 4. **How loose a shape should count as an agency's own header?** One such as `a002 u pol 4` may have
    run into a story, but prose such as "A320 a record 12" looks the same. Rules 1 and 2 disagree
-   again. We set the story aside if that shape is in its header or trailer, or begins or ends a line
-   of its text. In the middle of a line it's taken for prose, so a join there isn't noticed.
+   again. We take the shape for prose only in a story's text and between words: after a space, with
+   more on its line at both sides. Anywhere else it sets the story aside, even in "l'A320 a fait 12
+   vols". So a join isn't noticed if the first text ends in a letter or a space, and optional
+   information follows the header. Counting the shape everywhere would stop that, and would set aside
+   every intact story with a phrase such as "le CAC40 a perdu 2%".
 
 ## Rules that must always hold
 

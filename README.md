@@ -70,7 +70,8 @@ the middle of a line. Then each piece is judged:
 So if ETX, EOT and SOH are all lost between two stories, both are set aside.
 
 A story is also set aside if it holds a header with an agency's own priority code or field sizes,
-such as `a002 u pol 4`: in its header or trailer, or at the start or end of a line of its text.
+such as `a002 u pol 4`: in its header, its trailer or its text. Only between words of the text, that
+is, after a space and with more on its line at both sides, is that shape taken for prose.
 
 ### Limits
 
@@ -83,7 +84,8 @@ Some damage leaves, byte for byte, a well-formed message. So these are set aside
 And these aren't noticed:
 
 - Two texts are joined if ETX, EOT, SOH and STX are all lost between them, the first has no time
-  stamp, and the second has an agency's header that is left neither beginning nor ending a line.
+  stamp, and the second has an agency's header that is left between words, as in
+  `It passed todaya002 u pol 4 second lead`.
 - A header that's garbled, or varies beyond the shape in NOTES.md, is no clue at all. If four framing
   characters in a row are lost too, its message can be joined to the story before it.
 - A dropout that removes a trailer and the next header along with their control characters.

@@ -190,7 +190,7 @@ fn read_story(stream: [u8], span: Span) -> Story {
     (text_start + stamp_at, text_start + stamp_at)
   }
 
-  if variations.has_header_line(stream[text_start..text_end]) { fail Damage.run_on }
+  if variations.has_header_outside_prose(stream[text_start..text_end]) { fail Damage.run_on }
   if not can_be_trailer(stream[trailer_start..end]) { fail Damage.run_on }
 
   var lost = List<Mark>()

@@ -22,9 +22,9 @@ pub fn has_header(bytes: [u8]) -> Bool {
   false
 }
 
-// Whether one ends a line of this text, or begins one after any filler. Prose such as "the A320 a
-// record 12 times" has the same loose shape, so the middle of a line doesn't count.
-pub fn has_header_line(text: [u8]) -> Bool {
+// Whether one is anywhere in this text but between words. Prose such as "the A320 a record 12
+// times" has the same loose shape, so that place doesn't count.
+pub fn has_header_outside_prose(text: [u8]) -> Bool {
   claim result == holds_header_outside_prose(text)
 
   var from = 1
@@ -35,18 +35,19 @@ pub fn has_header_line(text: [u8]) -> Bool {
 
     from = number + 1
     end = fields_end(text, number) else continue
-    if source_begins_line(text, number) { return true }
-    if end < text.size and line_ends.has(text[end]) { return true }
+    if not source_follows_word(text, number) or is_last_on_line(text, end) { return true }
   }
 
   false
 }
 
-fn source_begins_line(text: [u8], number: Size) -> Bool {
+// Whether the letters before this message number come after a space, and aren't first on their
+// line.
+fn source_follows_word(text: [u8], number: Size) -> Bool {
   require number <= text.size
   claim every at: Fields {
     if at.number == number and is_header(text, at) {
-      if result { holds_header_outside_prose(text) } else { not begins_line(text, at.source) }
+      if result { follows_word(text, at.source) } else { holds_header_outside_prose(text) }
     }
   }
 
@@ -56,7 +57,15 @@ fn source_begins_line(text: [u8], number: Size) -> Bool {
     if at.number == number and is_header(text, at) { is_header(text, Fields { ..at, source }) }
   }
 
-  line == 0 or line_ends.has(text[line - 1])
+  line > 0 and not line_ends.has(text[line - 1]) and text[source - 1] is ' ' | '\t'
+}
+
+fn is_last_on_line(text: [u8], end: Size) -> Bool {
+  require end <= text.size
+  claim result == ends_line(text, end)
+
+  next = text.skip(end, padding)
+  next == text.size or line_ends.has(text[next])
 }
 
 // If a header's message number starts here, returns where its word count ends.
@@ -114,16 +123,14 @@ spec fn is_header(bytes: [u8], at: Fields) -> Bool {
     and (every i in at.category_end + 1..at.end { bytes[i].is_digit() })
 }
 
-// A header that can't be part of a sentence.
+// A header that can't be part of a sentence, since it doesn't stand between words.
 spec fn is_header_outside_prose(text: [u8], at: Fields) -> Bool {
-  is_header(text, at) and not is_between_words(text, at)
+  is_header(text, at) and (not follows_word(text, at.source) or ends_line(text, at.end))
 }
 
-// There's more on the line at both sides, and a space before the word that the source is in.
-spec fn is_between_words(text: [u8], at: Fields) -> Bool {
-  text.get(at.source - 1) is some(' ' | '\t' | 'a'..='z' | 'A'..='Z')
-    and not begins_line(text, at.source)
-    and not ends_line(text, at.end)
+// There's a space before the word that `at` is in, and more before that on the line.
+spec fn follows_word(text: [u8], at: Int) -> Bool {
+  text.get(at - 1) is some(' ' | '\t' | 'a'..='z' | 'A'..='Z') and not begins_line(text, at)
 }
 
 spec fn begins_line(text: [u8], at: Int) -> Bool {

@@ -1,10 +1,11 @@
 test "a header may have any priority code, and fields of other sizes" {
   fields = each("a002 u pol 4", "a002 U pol 4", "a02 1 i 4", "reuter012345 1 politics 12345")
   expect has_header("One. {fields} lead")
-  expect has_header_line("{fields} lead")
-  expect has_header_line("One.{each("\r", "\n", "\n\u{16} ")}{fields} lead")
-  expect has_header_line("One.{fields}{each("\r", "\n")}Two.")
-  expect not has_header_line("One. {fields} lead\r\n")
+  expect has_header_outside_prose("{fields} lead")
+  expect has_header_outside_prose("One.{each("\r", "\n", "\n\u{16} ")}{fields} lead")
+  expect has_header_outside_prose("One.{fields}{each("\r", "\n")}Two.")
+  expect not has_header_outside_prose("One. {fields} lead\r\n")
+  expect not has_header_outside_prose("One.\t{fields}\tlead")
 }
 
 test "a header needs all five fields" {
