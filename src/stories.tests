@@ -127,6 +127,12 @@ test "the first story needs no SOH, and the last needs no EOT" {
   expect outcome(budget.replace("<", "").replace(">", "")) == ["Bonn: It passed. -SOH -EOT"]
 }
 
+test "a story that lost its EOT doesn't take the start of the next one for its trailer" {
+  first = budget.replace(">", "")
+  expect outcome(first + "ap179 1 i") == ["run_on"]
+  expect outcome(first + "reuter" + storm[3..]) == ["run_on", "uncertain_start"]
+}
+
 test "without ETX, a text needs both a time stamp and a control character after it" {
   expect outcome("<a001 2 i 2\r\nA\r\n[One.>{storm}") == ["uncertain_end", "Storm: It blew."]
   expect outcome("<a001 2 i 2\r\nA\r\n[One.071045 jan 91") == ["uncertain_end"]
