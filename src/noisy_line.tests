@@ -170,10 +170,11 @@ fn expect_tiling(stream: [u8], pieces: [Piece]) {
 // text, has more after it on its line, and has no STX.
 fn Line.is_hidden_in_text_before(self, index: Int) -> Bool {
   next = @arrivals.get(index) else return false
+  if not next.has_loose_shape { return false }
+
   text = @arrivals[index - 1].text
   after = @stream[next.fields.end..].trim_start_chars(" ")
-  next.has_loose_shape
-    and @stream[..next.fields.start].ends_with(concat([[2], text]))
+  @stream[..next.fields.start].ends_with(concat([[2], text]))
     and text.last() is some('a'..='z')
     and after.first() is not some(3 | '\r' | '\n')
     and not @stream[next.start..next.end].has(2)
@@ -207,10 +208,8 @@ fn check_rules(line: Line) -> Int {
     if line.is_hidden_in_text_before(index + 1) { continue }
     expect story.text.of(line.stream) == sent.text and story.text.end <= sent.end
 
-    // A trailer has nothing of the next message, but for the letters by which a source is too long.
-    if line.arrivals.get(index + 1) is some(next) and piece.span.end > next.start {
-      expect line.stream[next.start..piece.span.end] == "reu".bytes
-    }
+    // A trailer has nothing of the next message.
+    if line.arrivals.get(index + 1) is some(next) { expect piece.span.end <= next.start }
   }
 
   for index, sent in line.arrivals {
@@ -245,10 +244,13 @@ fn plain_message(body: Body, trailer: Trailer) -> Message {
   }
 }
 
-// Sends two messages and then an intact one. Each of the first two has 8 control characters, with
-// its header's line breaks, and the bits of `lost` say which of the 16 are dropped.
+// A plain message has 8 control characters, with its header's line breaks. The bits of `lost` say
+// which of the 16 in two messages are dropped.
+fn drops_of(lost: Int) -> List<Bool> { List.filled_by(16, bit => (lost >> bit) & 1 == 1) }
+
+// Sends two messages and then an intact one.
 fn three_messages(message: Message, lost: Int) -> Line {
-  var line = Line { drops: List.filled_by(16, bit => (lost >> bit) & 1 == 1) }
+  var line = Line { drops: drops_of(lost) }
   for _ in 0..3 { line.send(message) }
   line
 }
@@ -258,6 +260,21 @@ test "every combination of losses from two neighbors keeps the rules" {
   trailer = each(Trailer.zoned, Trailer.missing)
   message = Message { ..plain_message(:ends_in_word, trailer), has_keywords: each(true, false) }
   for lost in 0..(1 << 16) { _ = check_rules(three_messages(message, lost)) }
+}
+
+test "wherever the capture ends, a story has nothing of the message that was cut off" {
+  trailer = each(Trailer.zoned, Trailer.separated, Trailer.foreign, Trailer.missing)
+  message = plain_message(:ends_in_word, trailer)
+
+  // These are the first message's STX, ETX and EOT, and the second's SOH.
+  lost = each(0..16) << 7
+  var line = Line { drops: drops_of(lost) }
+  for _ in 0..2 { line.send(message) }
+  line.arrivals[1].fate = :may_come_through
+  while line.stream.size > line.arrivals[1].start {
+    _ = line.stream.pop()
+    _ = check_rules(line)
+  }
 }
 
 // A join takes four or more losses in a row, which a list of generated messages seldom has.

@@ -114,6 +114,11 @@ fn piece_at(stream: [u8], start: Size) -> Piece {
     stamp.starts_stamp(rest, story.text.size())
   }
 
+  // With no EOT and no SOH to show where a story ends, its trailer can't hold part of the next.
+  claim if result.content is :story(story) and story.lost.has(:eot) {
+    stream.get(result.span.end) == soh or is_stamp_at_most(story.trailer.of(stream))
+  }
+
   // A story's priority, category and keywords are those in the bytes before its own STX.
   claim if result.content is :story(story) {
     own = stream[(if stream[start] == soh { start + 1 } else { start })..story.text.start - 1]
@@ -133,6 +138,12 @@ spec fn is_unbroken_text(stream: [u8], start: Int, end: Int) -> Bool {
   0 < start <= end <= stream.size and stream[start - 1] == stx and every at in start..end {
     stream[at] is not 1..=4 and not header.is_shaped_like_header(stream, at)
   }
+}
+
+// Apart from filler at their ends, these bytes are a time stamp or nothing.
+spec fn is_stamp_at_most(bytes: [u8]) -> Bool {
+  sent = bytes.trim_chars(wire.filler)
+  sent.is_empty() or stamp.is_stamp(sent, 0, sent.size)
 }
 
 // Each framing character is in its place unless it's marked as lost, and none is anywhere else, be
