@@ -46,8 +46,6 @@
   Any other trailer is still written out as it came.
 - A story that lost its SOH may have a wrong source, if a stray letter came just before it or the
   capture began inside it.
-- If a story lost its EOT, and the next message lost its SOH and has a source of more than 3 letters,
-  the extra letters end up in the story's trailer.
 - If a text ends with a time stamp of its own, has no trailer and lost its ETX, that stamp is written
   as the trailer.
 - Each field, text and fragment is read as UTF-8 if it's valid as that, and otherwise as Latin-1.

@@ -62,7 +62,7 @@ the middle of a line. Then each piece is judged:
 
 | A story that lost | is recovered if |
 |-|-|
-| EOT | no more than a trailer follows its ETX |
+| EOT | its ETX is followed by a trailer and the next SOH, or by no more than a time stamp |
 | ETX | its text ends with a time stamp, and then comes EOT or the next SOH |
 | SOH | its header comes first in the feed, or follows EOT, ETX, or ETX and a time stamp |
 | STX | never, since its first line of text could be taken for its keywords |

@@ -192,17 +192,20 @@ fn read_story(stream: [u8], span: Span) -> Story {
   if find_mark(stream, stx, text_start, end) is not none { fail Damage.run_on }
 
   etx_at = find_mark(stream, etx, text_start, end)
+  is_end_marked = has_eot or stream.get(end) == soh
   if continues_after_stamp(stream[start..(etx_at else end)]) { fail Damage.run_on }
   (text_end, trailer_start) = if etx_at is some(at) {
     (at, at + 1)
   } else {
-    if not has_eot and stream.get(end) != soh { fail Damage.uncertain_end }
+    if not is_end_marked { fail Damage.uncertain_end }
     (stamp_at, _) = stamp.find(stream[text_start..end]) else fail Damage.uncertain_end
     (text_start + stamp_at, text_start + stamp_at)
   }
 
   if variations.has_header_outside_prose(stream[text_start..text_end]) { fail Damage.run_on }
-  if not can_be_trailer(stream[trailer_start..end]) { fail Damage.run_on }
+  trailer = stream[trailer_start..end]
+  if not can_be_trailer(trailer) { fail Damage.run_on }
+  if not is_end_marked and not is_bare_trailer(trailer) { fail Damage.run_on }
 
   var lost = List<Mark>()
   if not has_soh { lost.push(:soh) }
@@ -224,7 +227,14 @@ fn is_between_messages(before: [u8]) -> Bool {
   if sent.is_empty() or sent.last() == eot { return true }
 
   (_, some(after_etx)) = sent.last_items(max_trailer_size + 1).cut_last(etx) else return false
-  trailer = after_etx.trim_start_chars(wire.filler)
+  is_bare_trailer(after_etx)
+}
+
+// Whether this has nothing that could be the start of another message.
+fn is_bare_trailer(bytes: [u8]) -> Bool {
+  claim if result { is_stamp_at_most(bytes) }
+
+  trailer = bytes.trim_chars(wire.filler)
   trailer.is_empty() or stamp.find(trailer) == (0, trailer.size)
 }
 

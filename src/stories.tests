@@ -131,6 +131,7 @@ test "a story that lost its EOT doesn't take the start of the next one for its t
   first = budget.replace(">", "")
   expect outcome(first + "ap179 1 i") == ["run_on"]
   expect outcome(first + "reuter" + storm[3..]) == ["run_on", "uncertain_start"]
+  expect outcome(first + " NNNN" + storm) == ["Bonn: It passed. -EOT", "Storm: It blew."]
 }
 
 test "without ETX, a text needs both a time stamp and a control character after it" {
@@ -147,6 +148,5 @@ test "a header that's quoted in a header doesn't take over its story" {
 
 test "a header with no SOH is uncertain after noise, or where its source runs into other letters" {
   expect outcome("{budget}?{storm[1..]}") == ["Bonn: It passed.", "no_header", "uncertain_start"]
-  expect outcome("{budget.replace(">", " NNNN")}{storm[1..]}")
-    == ["Bonn: It passed. -EOT", "uncertain_start"]
+  expect outcome("{budget.replace(">", " NNNN")}{storm[1..]}") == ["run_on", "uncertain_start"]
 }
