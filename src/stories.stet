@@ -114,6 +114,20 @@ fn piece_at(stream: [u8], start: Size) -> Piece {
     stamp.starts_stamp(rest, story.text.size())
   }
 
+  // Even with no header that we'd recognize, another story can't follow a stamp that had no ETX
+  // before it, or make a trailer too long.
+  claim if result.content is :story(story) {
+    first = if stream[start] == soh { start + 1 } else { start }
+    end = if story.lost.has(:etx) { story.trailer.end } else { story.text.end }
+    ends_at_any_stamp(stream[first..end])
+      and story.trailer.of(stream).trim_chars(wire.filler).size <= 50
+  }
+
+  // A story with no SOH doesn't begin inside another message's header or text.
+  claim if result.content is :story(story) and story.lost.has(:soh) {
+    ends_outside_message(stream[..start])
+  }
+
   // With no EOT and no SOH to show where a story ends, its trailer can't hold part of the next.
   claim if result.content is :story(story) and story.lost.has(:eot) {
     stream.get(result.span.end) == soh or is_stamp_at_most(story.trailer.of(stream))
@@ -144,6 +158,14 @@ spec fn is_unbroken_text(stream: [u8], start: Int, end: Int) -> Bool {
 spec fn is_stamp_at_most(bytes: [u8]) -> Bool {
   sent = bytes.trim_chars(wire.filler)
   sent.is_empty() or stamp.is_stamp(sent, 0, sent.size)
+}
+
+// Apart from filler, these bytes are empty, or end with EOT, or with ETX and a stamp at most.
+spec fn ends_outside_message(bytes: [u8]) -> Bool {
+  sent = bytes.trim_end_chars(wire.filler)
+  sent.is_empty()
+    or sent.last() == eot
+    or any at in 0..sent.size { sent[at] == etx and is_stamp_at_most(sent[at + 1..]) }
 }
 
 // Each framing character is in its place unless it's marked as lost, and none is anywhere else, be
