@@ -54,6 +54,8 @@ heading = r"^Story (\w+) \((.*)\)\nPriority: (.*)\nCategory: (.*)\nKeywords: (.*
 assert re.findall(heading, done.stdout.decode(), re.MULTILINE) == [
     ("byn" + story["number"], position(story), str(story["priority"]), "pol", story["keywords"])
     for story in stories]
+assert re.findall(r"^    (.*)", done.stdout.decode(), re.MULTILINE) == [
+    line for story in stories for line in story["text"].splitlines()]
 assert re.findall(r"\((.*)\)", done.stderr.decode()) == [position(piece) for piece in fragments]
 
 # A search that started over at each boundary would take hours on these.
