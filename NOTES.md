@@ -4,9 +4,8 @@
 
 1. **Should a story that quotes a header be written out?** A story whose text has something shaped
    like a whole header (`byn0178 2 pol 195`, or by chance `MH370 3 Mar 2014`) can be, byte for byte,
-   two stories that lost the control characters between them. So can one with a time stamp
-   (`071045 GMT jan 91`) that more text follows. Rules 1 and 2 disagree here. We let rule 1 win, and
-   set the story aside. A message number alone, as in "corrects byn0178", does no harm.
+   two stories that lost the control characters between them. Rules 1 and 2 disagree here. We let
+   rule 1 win, and set the story aside. A message number alone, as in "corrects byn0178", does no harm.
 2. **Does the line lose more than control characters?** SPEC.md names only those. If it drops a
    whole run of bytes, from inside one story to inside a later one, what's left is a well-formed
    message, and it's written out. Word counts are estimates and message numbers may skip, so we
@@ -23,6 +22,17 @@
    vols". So a join isn't noticed if the first text ends in a letter or a space, and optional
    information follows the header. Counting the shape everywhere would stop that, and would set aside
    every intact story with a phrase such as "le CAC40 a perdu 2%".
+5. **Should an intact story that goes on after a time stamp be written out?** We set it aside, for
+   "Embargo until 071200 GMT jan 91" in its header or text, and by chance for "1250000 Jan 2026".
+   If the line only drops control characters from standard messages, such a story can't be a join,
+   and could be written out. But the stamp is the last clue to a join with a header that's garbled,
+   or that varies beyond the shape below.
+6. **What may a trailer hold besides a stamp?** We allow anything, up to 50 bytes. So if EOT, SOH, STX
+   and ETX are lost, a very short story with a garbled header ends up in the trailer before it. And
+   if EOT and SOH are lost, the separator in `jan 91 ZZa002` is read as part of the next source.
+   Knowing the agency's separator and sources would stop both.
+7. **Should a failure to write standard error change the exit code?** It doesn't, so the code is 1
+   although the fragments' positions were lost. `--damaged` still gives them. The alternative is 3.
 
 ## Rules that must always hold
 

@@ -36,7 +36,8 @@ bytes from 0. `Lost` names the control characters that a story was recovered wit
   fragment has `offset`, `length`, `damage` and `content`.
 
 It exits with 0 if nothing was set aside, 1 if something was, 2 for a wrong option or a feed that
-can't be read, and 3 if the output couldn't be written.
+can't be read, and 3 if standard output couldn't be written. If its reader goes away, as with
+`| head`, it ends quietly with 141.
 
 ## What it reads
 
@@ -90,6 +91,7 @@ And these aren't noticed:
   characters in a row are lost too, its message can be joined to the story before it.
 - A dropout that removes a trailer and the next header along with their control characters.
 - A header with an extra line that also loses a line break is read as two lines, with wrong keywords.
+  A NUL or a SYN before the STX counts as such a line.
 
 ## What's proved, and what's tested
 
@@ -98,7 +100,10 @@ Proved, for every feed:
 - **No mixing.** A story is one unbroken run of the feed. It has each of SOH, STX, ETX and EOT in its
   place unless that one is marked as lost, and nowhere else in its header, text or trailer. It holds
   no second header of the standard shape, and no agency's header in the places named above. Its text
-  runs from its STX to its ETX, or to a time stamp if the ETX was lost.
+  runs from its STX to its ETX, or to a time stamp if the ETX was lost. Only filler follows a stamp
+  that has no ETX before it, and a trailer has at most 50 bytes, apart from filler at its ends.
+- **Confirmed edges.** A story with no SOH begins only where the table above says. One with no EOT is
+  followed by an SOH, or has no more than a time stamp for its trailer.
 - **Intact stories come through.** The split of the whole feed has each intact message as a story
   with all its text, whatever surrounds it, apart from the two kinds under Limits. Intact means all
   four control characters, a trailer of up to 50 bytes, and a header as described above, whose lines
@@ -112,15 +117,17 @@ Proved, for every feed:
 - **No crash.** The command never panics, from reading its options to writing its output, though it
   can run out of memory. Finding each piece and formatting its entry always end.
 
-The first four stop at the pieces that the splitter returns. Only tested:
+The first five stop at the pieces that the splitter returns. Only tested:
 
 - That the listing, the JSON and standard error show those pieces, that nothing in a feed can pose as
   an entry, and the exit codes.
-- Which damaged stories are recovered, and that one that lost its ETX has all its text.
+- That the damaged stories in the table are recovered, that one that lost its ETX has all its text,
+  and that EOT or SOH has to follow its stamp.
 - That messages with agency variations are set aside.
 - The word count, the optional information, and decoding Latin-1.
 - That awkward feeds don't make the command slow.
 
 The tests compare the splitter with a model of a noisy line, which also sends blank keyword lines and
 nine agency variations. They try all 65,536 ways for two neighboring stories to lose their framing
-and header line breaks, and run the built command on a noisy feed of 20,000 stories.
+and header line breaks, end a capture at each byte of a message, and run the built command on a noisy
+feed of 20,000 stories.
