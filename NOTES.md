@@ -19,9 +19,9 @@
    run into a story, but prose such as "A320 a record 12" looks the same. Rules 1 and 2 disagree
    again. We take the shape for prose only in a story's text and between words: after a space, with
    more on its line at both sides. Anywhere else it sets the story aside, even in "l'A320 a fait 12
-   vols". So a join isn't noticed if the first text ends in a letter or a space, and optional
-   information follows the header. Counting the shape everywhere would stop that, and would set aside
-   every intact story with a phrase such as "le CAC40 a perdu 2%".
+   vols". So a join isn't noticed if the first text ends in a letter or a space, and the header
+   has optional information or lost its line break. Counting the shape everywhere would stop that, and
+   would set aside every intact story with a phrase such as "le CAC40 a perdu 2%".
 5. **Should an intact story that goes on after a time stamp be written out?** We set it aside, for
    "Embargo until 071200 GMT jan 91" in its header or text, and by chance for "1250000 Jan 2026".
    If the line only drops control characters from standard messages, such a story can't be a join,

@@ -100,8 +100,9 @@ Proved, for every feed:
 - **No mixing.** A story is one unbroken run of the feed. It has each of SOH, STX, ETX and EOT in its
   place unless that one is marked as lost, and nowhere else in its header, text or trailer. It holds
   no second header of the standard shape, and no agency's header in the places named above. Its text
-  runs from its STX to its ETX, or to a time stamp if the ETX was lost. Only filler follows a stamp
-  that has no ETX before it, and a trailer has at most 50 bytes, apart from filler at its ends.
+  runs from its STX to its ETX, or to a time stamp if the ETX was lost. Only filler comes between a
+  stamp and the ETX after it, or the story's end if the ETX was lost. A trailer has at most 50 bytes,
+  apart from filler at its ends.
 - **Confirmed edges.** A story with no SOH begins only where the table above says. One with no EOT is
   followed by an SOH, or has no more than a time stamp for its trailer.
 - **Intact stories come through.** The split of the whole feed has each intact message as a story
