@@ -88,6 +88,14 @@ test "an agency's variation that doesn't stand between words isn't taken for pro
   expect outcome("<a001 1 i 1\r\nA\r\n[{text}]>{storm}") == ["run_on", "Storm: It blew."]
 }
 
+test "a header with the story's own source sets it aside, even between words" {
+  expect outcome(
+    "<a001 1 i 1\r\nA\r\n[It passed todaya002 u pol 4 lead\r\nB\r\nTwo.]>"
+      + "<byn0003 1 i 1\r\nC\r\n[It passed. byn0004 2 sport 4 lead\r\nD\r\nFour.]>"
+      + "<a005 2 pol 1\r\nE\r\n[Five.]071050 GMT jan 91>"
+  ) == ["run_on", "run_on", "E: Five."]
+}
+
 test "prose in the middle of a line isn't taken for an agency's variation" {
   text = "It sold the A320 a record 12 times."
   expect outcome(budget.replace("It passed.", text)) == ["Bonn: {text}"]
