@@ -101,6 +101,25 @@ test "prose in the middle of a line isn't taken for an agency's variation" {
   expect outcome(budget.replace("It passed.", text)) == ["Bonn: {text}"]
 }
 
+test "prose with a header's shape and another source comes through, wherever it stands" {
+  expect outcome(
+    "<afp001 3 eco 4\r\nBourse\r\n[CAC40 a perdu 2% lundi.\r\n]071050 GMT jan 91>"
+      + "<afp002 3 eco 6\r\nAirbus\r\n[Hier, l'A320 a fait 12\r\nvols.\r\n]071050 GMT jan 91>"
+      + "<ap003 4 i 7\r\nClimate\r\n[Talks ended.\r\nCOP28 a further 40 nations signed.\r\n]"
+      + "071050 GMT jan 91>"
+  )
+    == [
+      "Bourse: CAC40 a perdu 2% lundi.",
+      "Airbus: Hier, l'A320 a fait 12\r\nvols.",
+      "Climate: Talks ended.\r\nCOP28 a further 40 nations signed.",
+    ]
+}
+
+test "a source is the story's own only in the same case" {
+  rest = "3 eco 5\r\nAirbus\r\n[Hier, l'A320 a fait 12 vols.]071050 GMT jan 91>"
+  expect outcome("<a001 {rest}<A002 {rest}") == ["Airbus: Hier, l'A320 a fait 12 vols.", "run_on"]
+}
+
 test "a trailer can't be longer than the format allows" {
   opening = "<a001 2 i 2\r\nA\r\n[One.]071045 GMT jan 91 "
   expect outcome("{opening}{"N".repeat(32)}\r\n>") == ["A: One."]
