@@ -171,6 +171,11 @@ pub spec fn opens_with_fields_of(bytes: [u8], header: Header) -> Bool {
     and is_space(bytes, category + header.category.size)
 }
 
+// All that comes before the message number.
+pub spec fn source_of(bytes: [u8]) -> [u8] {
+  bytes[..(bytes.find_where(byte => byte.is_digit()) else bytes.size)]
+}
+
 // All that follows the first line, without the white space around it.
 pub spec fn keyword_line(bytes: [u8]) -> [u8] {
   bytes[(bytes.find_where(byte => byte is '\r' | '\n') else bytes.size)..].trim()

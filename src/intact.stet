@@ -52,7 +52,7 @@ pub spec fn quotes_no_clue(stream: [u8], at: Marks) -> Bool {
   own = stream[at.soh + 1..at.stx]
   boundaries.holds_one_message_at_most(stream, at.soh, at.eot + 1)
     and not variations.holds_header(own[own.find_or_end(' ')..])
-    and not variations.holds_header_outside_prose(stream[at.stx + 1..at.etx])
+    and not variations.holds_header_from(stream[at.stx + 1..at.etx], header.source_of(own))
     and not variations.holds_header(stream[at.etx + 1..at.eot])
     and ends_at_any_stamp(stream[at.soh + 1..at.etx])
 }

@@ -12,23 +12,24 @@ table Source | letters: Str {
 }
 
 // Some of these end in ways that run into whatever comes next.
-table Body      | text: Str                            | quotes_a_clue: Bool {
+table Body      | text: Str                                 | quotes_a_clue: Bool {
   lines         | "It passed.\r\n\r\nThe vote was close.\r\n" | false
-  empty         | ""                                   | false
-  ends_in_word  | "It passed today"                    | false
-  ends_in_stop  | "It passed."                         | false
-  ends_in_digit | "It ended 2-1"                       | false
-  cites_number  | "This corrects byn0170\r\n"          | false
+  empty         | ""                                        | false
+  ends_in_word  | "It passed today"                         | false
+  ends_in_stop  | "It passed."                              | false
+  ends_in_digit | "It ended 2-1"                            | false
+  cites_number  | "This corrects byn0170\r\n"               | false
+  like_header   | "CAC40 a perdu 2%\r\net l'A320 a fait 12" | false
   quotes_header | "Kill:\r\nbyn0170 2 pol 80\r\nBonn\r\nNow." | true
-  quotes_stamp  | "At 061200 GMT jan 91 it began.\r\n" | true
+  quotes_stamp  | "At 061200 GMT jan 91 it began.\r\n"      | true
 }
 
-table Trailer | text: Str {
-  zoned       | "071045 GMT jan 91"
-  plain       | "071045 Jan 91\r\n"
-  separated   | "071045 GMT jan 91 NNNN"
-  foreign     | "071045 MEZ mrz 91"
-  missing     | ""
+table Trailer | text: Str                | has_stamp: Bool {
+  zoned       | "071045 GMT jan 91"      | true
+  plain       | "071045 Jan 91\r\n"      | true
+  separated   | "071045 GMT jan 91 NNNN" | true
+  foreign     | "071045 MEZ mrz 91"      | false
+  missing     | ""                       | false
 }
 
 // What follows the word count on a header's first line.
@@ -74,8 +75,8 @@ data Arrival {
   header: Header,
   text: List<u8>,
   fate: Fate,
-  fields: Span,
   has_loose_shape: Bool,
+  has_stamp_that_counts: Bool,
 }
 
 type Line { stream: List<u8> = [], arrivals: List<Arrival> = [], drops: List<Bool> }
@@ -135,7 +136,6 @@ fn Line.send(edit self, message: Message) {
   start = @stream.size
   _ = @carry("<")
   fields = @carry(fields_of(header, message.variation))
-  fields_span = Span { start: @stream.size - fields.size, end: @stream.size }
   lines = lines_after_fields(header, message)
   has_every_lf = @carry(lines).count(byte => byte == '\n') == lines.count("\n")
   _ = @carry("[")
@@ -152,7 +152,8 @@ fn Line.send(edit self, message: Message) {
   }
 
   has_loose_shape = message.variation?.has_loose_shape else false
-  @arrivals.push(Arrival { start, end, header, text, fate, fields: fields_span, has_loose_shape })
+  has_stamp_that_counts = message.trailer.has_stamp
+  @arrivals.push(Arrival { start, end, header, text, fate, has_loose_shape, has_stamp_that_counts })
   if message.has_idle_after { _ = @carry("\r\n\u{16}") }
 }
 
@@ -166,18 +167,16 @@ fn expect_tiling(stream: [u8], pieces: [Piece]) {
   expect position == stream.size
 }
 
-// The one join that README.md allows: a variation's header runs straight on from the last word of a
-// text, has more after it on its line, and has no STX.
+// The one join that README.md allows of these messages: ETX, EOT, SOH and STX are all lost, the
+// first has no stamp that counts, and the second has an agency's header with another source.
 fn Line.is_hidden_in_text_before(self, index: Int) -> Bool {
   next = @arrivals.get(index) else return false
-  if not next.has_loose_shape { return false }
-
-  text = @arrivals[index - 1].text
-  after = @stream[next.fields.end..].trim_start_chars(" ")
-  @stream[..next.fields.start].ends_with(concat([[2], text]))
-    and text.last() is some('a'..='z')
-    and after.first() is not some(3 | '\r' | '\n')
-    and not @stream[next.start..next.end].has(2)
+  first = @arrivals[index - 1]
+  next.has_loose_shape
+    and next.header.source != first.header.source
+    and not first.has_stamp_that_counts
+    and not @stream[first.start..first.end].any(byte => byte is 3 | 4)
+    and not @stream[next.start..next.end].any(byte => byte is 1 | 2)
 }
 
 // Returns how many stories came through.
@@ -285,6 +284,7 @@ test "on a very noisy line, a variation between two stories keeps the rules" {
   varied = Message {
     ..story,
     variation: each(Variation.all),
+    source: each(Source.usual, Source.long),
     information: each(Information.all),
     has_keywords: each(false, true),
   }

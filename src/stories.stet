@@ -102,7 +102,7 @@ fn piece_at(stream: [u8], start: Size) -> Piece {
   claim if result.content is :story(story) {
     own = stream[start..story.text.start - 1]
     not variations.holds_header(own[own.find_or_end(' ')..])
-      and not variations.holds_header_outside_prose(story.text.of(stream))
+      and not variations.holds_header_from(story.text.of(stream), story.header.source.bytes)
       and not variations.holds_header(story.trailer.of(stream))
   }
 

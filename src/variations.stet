@@ -151,6 +151,13 @@ pub spec fn holds_header(bytes: [u8]) -> Bool {
   any at: Fields { is_header(bytes, at) }
 }
 
+// The letters before the header's number end with `source`, in the same case.
+pub spec fn holds_header_from(bytes: [u8], source: [u8]) -> Bool {
+  any at: Fields {
+    is_header(bytes, at) and appears_at(bytes, source, at.number - source.size)
+  }
+}
+
 pub spec fn holds_header_outside_prose(text: [u8]) -> Bool {
   any at: Fields { is_header_outside_prose(text, at) }
 }
