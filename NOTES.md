@@ -15,13 +15,6 @@
    line. We set the story aside if it has optional information, where keywords could hide, and
    otherwise read a blank line. That's wrong only if a teleprinter's keywords were 1 to 3 digits, and
    ran into the word count.
-4. **How loose a shape should count as an agency's own header?** One such as `a002 u pol 4` may have
-   run into a story, but prose such as "A320 a record 12" looks the same. Rules 1 and 2 disagree
-   again. We take the shape for prose only in a story's text and between words: after a space, with
-   more on its line at both sides. Anywhere else it sets the story aside, even in "l'A320 a fait 12
-   vols". So a join isn't noticed if the first text ends in a letter or a space, and the header
-   has optional information or lost its line break. Counting the shape everywhere would stop that, and
-   would set aside every intact story with a phrase such as "le CAC40 a perdu 2%".
 5. **Should an intact story that goes on after a time stamp be written out?** We set it aside, for
    "Embargo until 071200 GMT jan 91" in its header or text, and by chance for "1250000 Jan 2026".
    If the line only drops control characters from standard messages, such a story can't be a join,
@@ -49,7 +42,8 @@
 - Filler is NUL, SYN, DEL, space, tab, CR and LF. Anything else between messages is a fragment.
 - A header's line may end with CR, LF or both. If the first line lost both, the story is set aside.
 - An agency's own header is letters and then 2 or more digits, and then, each after a space, one
-  letter or digit, letters, and digits.
+  letter or digit, letters, and digits. In a text it counts just when its letters end with the
+  story's own source, wherever it stands on its line.
 - The format's limits on the optional information and the keyword line aren't enforced.
 - A trailer of more than 50 bytes, not counting filler at its ends, sets its story aside.
 - A time stamp counts as a clue only with an English month, and a zone of three capitals or none.

@@ -71,22 +71,22 @@ the middle of a line. Then each piece is judged:
 So if ETX, EOT and SOH are all lost between two stories, both are set aside.
 
 A story is also set aside if it holds a header with an agency's own priority code or field sizes,
-such as `a002 u pol 4`: in its header, its trailer or its text. Only between words of the text, that
-is, after a space and with more on its line at both sides, is that shape taken for prose.
+such as `a002 u pol 4`. In its header or its trailer, that shape always counts. In its text, it counts
+just when the letters before the number end with the story's own source, in the same case. So "CAC40
+a perdu 2%" is prose in a story from `afp`.
 
 ### Limits
 
 Some damage leaves, byte for byte, a well-formed message. So these are set aside even if intact:
 
 - A story that quotes a whole header, or goes on after a time stamp.
-- One with the shape of an agency's header in the places above, even by chance, as in a line that
-  begins "A320 a record 12".
+- One with the shape of an agency's header where it counts, even by chance, as with "l'A320 a fait
+  12 vols" in a story from `A`.
 
 And these aren't noticed:
 
 - Two texts are joined if ETX, EOT, SOH and STX are all lost between them, the first has no time
-  stamp, and the second has an agency's header that is left between words, as in
-  `It passed todaya002 u pol 4 second lead`.
+  stamp, and the second has an agency's header with another source.
 - A header that's garbled, or varies beyond the shape in NOTES.md, is no clue at all. If four framing
   characters in a row are lost too, its message can be joined to the story before it.
 - A dropout that removes a trailer and the next header along with their control characters.
@@ -99,7 +99,7 @@ Proved, for every feed:
 
 - **No mixing.** A story is one unbroken run of the feed. It has each of SOH, STX, ETX and EOT in its
   place unless that one is marked as lost, and nowhere else in its header, text or trailer. It holds
-  no second header of the standard shape, and no agency's header in the places named above. Its text
+  no second header of the standard shape, and no agency's header where one counts. Its text
   runs from its STX to its ETX, or to a time stamp if the ETX was lost. Only filler comes between a
   stamp and the ETX after it, or the story's end if the ETX was lost. A trailer has at most 50 bytes,
   apart from filler at its ends.

@@ -108,6 +108,7 @@ spec fn is_space(bytes: [u8], at: Int) -> Bool { 0 <= at < bytes.size and bytes[
 pub fn parse(bytes: [u8]) -> Header? {
   claim if is_well_formed(bytes) { result is not none }
   claim if result is some(header) { opens_with_fields_of(bytes, header) }
+  claim if result is some(header) { header.source.bytes == source_of(bytes) }
   claim if result is some(header) { header.keywords == wire.decode(keyword_line(bytes)) }
   claim if result is not none {
     not keyword_line(bytes).has('\r') and not keyword_line(bytes).has('\n')

@@ -224,7 +224,10 @@ fn read_story(stream: [u8], span: Span) -> Story {
     (text_start + stamp_at, text_start + stamp_at)
   }
 
-  if variations.has_header_outside_prose(stream[text_start..text_end]) { fail Damage.run_on }
+  // Prose such as "CAC40 a perdu 2%" has a header's loose shape too, so only its source tells.
+  text = stream[text_start..text_end]
+  if variations.has_header_from(text, fields.source.bytes) { fail Damage.run_on }
+
   trailer = stream[trailer_start..end]
   if not can_be_trailer(trailer) { fail Damage.run_on }
   if not is_end_marked and not is_bare_trailer(trailer) { fail Damage.run_on }

@@ -77,7 +77,7 @@ test "an agency's variation isn't joined to a story's trailer, text or header" {
   expect outcome(feed + storm) == ["run_on", "Storm: It blew."]
 }
 
-test "an agency's variation that doesn't stand between words isn't taken for prose" {
+test "an agency's variation with the story's own source isn't taken for prose" {
   text = each(
     "It passed todaya002 u pol 4 \r\nB\r\nTwo.",
     "It passed todaya002 u pol 4",
