@@ -137,6 +137,32 @@ test "a time stamp gives away a story whose header is garbled" {
   expect outcome("<a001 2 i 2\r\nA One.071045 jan 91???? B\r\n[Two.]>") == ["run_on"]
 }
 
+test "a kill or an embargo may cite a time stamp" {
+  expect outcome(
+    "<byn0179 1 pol 10\r\nKILL\r\n[Kill byn0178 of 071045 GMT jan 91. It is wrong.\r\n]"
+      + "071050 GMT jan 91>"
+      + "<byn0180 3 pol 2 Embargo until 071200 GMT jan 91\r\nBonn\r\n[It passed.\r\n]"
+      + "071050 GMT jan 91>"
+      + "<byn0181 4 eco 5\r\nTrade\r\n[Turnover was 120000 May 2026.]071050 GMT jan 91>"
+  )
+    == [
+      "KILL: Kill byn0178 of 071045 GMT jan 91. It is wrong.",
+      "Bonn: It passed.",
+      "Trade: Turnover was 120000 May 2026.",
+    ]
+}
+
+test "a stamp counts after one that's prose, and in a story that lost its ETX" {
+  expect outcome(
+    "<a001 1 i 1\r\nA\r\n[One.071045 GMT jan 91ap002 u pol 4\r\nB\r\nTwo.]071050 GMT jan 91>"
+      + "<a003 1 i 6\r\nC\r\n[Hold until 071200 GMT jan 91.\r\n"
+      + "  071046 GMT jan 91a#04 1 i 1\r\nD\r\nFour.]071050 GMT jan 91>"
+      + "<a005 1 i 7\r\nKILL\r\n[Kill a001 of 071045 GMT jan 91. Wrong.\r\n071050 GMT jan 91>"
+      + "<a006 1 i 5\r\nF\r\n[Flight MH370 3 Mar 2014 vanished.]071050 GMT jan 91>"
+      + "<a007 2 pol 1\r\nG\r\n[Seven.]071050 GMT jan 91>"
+  ) == ["run_on", "run_on", "run_on", "uncertain_end", "uncertain_start", "G: Seven."]
+}
+
 test "a text may end with a time stamp of its own" {
   expect outcome("<a001 2 i 2\r\nA\r\n[One. 071045 jan 91\r\n]>") == ["A: One. 071045 jan 91"]
 }
