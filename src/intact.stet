@@ -45,7 +45,7 @@ pub spec fn is_intact(stream: [u8], at: Marks) -> Bool {
     and at.eot - at.etx - 1 <= 50
 }
 
-// The message has no second header, and doesn't go on after a stamp (NOTES.md, questions 1 and 4).
+// The message has no second header that counts, and doesn't go on after a stamp that counts.
 pub spec fn quotes_no_clue(stream: [u8], at: Marks) -> Bool {
   require at.soh < at.stx < at.etx < at.eot < stream.size
 
@@ -54,12 +54,13 @@ pub spec fn quotes_no_clue(stream: [u8], at: Marks) -> Bool {
     and not variations.holds_header(own[own.find_or_end(' ')..])
     and not variations.holds_header_from(stream[at.stx + 1..at.etx], header.source_of(own))
     and not variations.holds_header(stream[at.etx + 1..at.eot])
-    and ends_at_any_stamp(stream[at.soh + 1..at.etx])
+    and ends_at_any_stamp(stream[at.soh + 1..at.etx], allows_prose: true)
 }
 
-spec fn ends_at_any_stamp(bytes: [u8]) -> Bool {
+spec fn ends_at_any_stamp(bytes: [u8], allows_prose: Bool) -> Bool {
   every start: Int, end: Int {
-    if stamp.is_stamp(bytes, start, end) {
+    if stamp.is_stamp(bytes, start, end)
+        and not (allows_prose and stamp.is_in_prose(bytes, start)) {
       every i in end..bytes.size { bytes[i] is 0x00 | 0x16 | 0x7f | ' ' | '\t' | '\r' | '\n' }
     }
   }

@@ -12,16 +12,18 @@ table Source | letters: Str {
 }
 
 // Some of these end in ways that run into whatever comes next.
-table Body      | text: Str                                 | quotes_a_clue: Bool {
+table Body      | text: Str                                  | quotes_a_clue: Bool {
   lines         | "It passed.\r\n\r\nThe vote was close.\r\n" | false
-  empty         | ""                                        | false
-  ends_in_word  | "It passed today"                         | false
-  ends_in_stop  | "It passed."                              | false
-  ends_in_digit | "It ended 2-1"                            | false
-  cites_number  | "This corrects byn0170\r\n"               | false
-  like_header   | "CAC40 a perdu 2%\r\net l'A320 a fait 12" | false
+  empty         | ""                                         | false
+  ends_in_word  | "It passed today"                          | false
+  ends_in_stop  | "It passed."                               | false
+  ends_in_space | "It passed.\r\n "                          | false
+  ends_in_digit | "It ended 2-1"                             | false
+  cites_number  | "This corrects byn0170\r\n"                | false
+  like_header   | "CAC40 a perdu 2%\r\net l'A320 a fait 12"  | false
   quotes_header | "Kill:\r\nbyn0170 2 pol 80\r\nBonn\r\nNow." | true
-  quotes_stamp  | "At 061200 GMT jan 91 it began.\r\n"      | true
+  cites_stamp   | "Kill 061200 GMT jan 91 at once.\r\n"      | false
+  quotes_stamp  | "Kill:\r\n 061200 GMT jan 91 at once.\r\n" | true
 }
 
 table Trailer | text: Str                | has_stamp: Bool {
@@ -37,6 +39,7 @@ table Information | text: Str {
   missing         | ""
   blank           | " "
   lead            | " second lead"
+  embargo         | " Embargo until 071200 GMT jan 91"
 }
 
 // An agency's departures from the format. Some leave a header with only the loose shape of one.
@@ -121,6 +124,11 @@ fn lines_after_fields(header: Header, message: Message) -> Text {
   }
 }
 
+// Whether a stamp that ran on from this text would be taken for prose.
+fn ends_between_words(text: [u8]) -> Bool {
+  text.ends_with(" ") and text.trim_end_chars(" ").last() is some(last) and last is not '\r' | '\n'
+}
+
 fn Line.send(edit self, message: Message) {
   index = @arrivals.size
   header = Header {
@@ -152,7 +160,7 @@ fn Line.send(edit self, message: Message) {
   }
 
   has_loose_shape = message.variation?.has_loose_shape else false
-  has_stamp_that_counts = message.trailer.has_stamp
+  has_stamp_that_counts = message.trailer.has_stamp and not ends_between_words(text)
   @arrivals.push(Arrival { start, end, header, text, fate, has_loose_shape, has_stamp_that_counts })
   if message.has_idle_after { _ = @carry("\r\n\u{16}") }
 }
@@ -279,7 +287,7 @@ test "wherever the capture ends, a story has nothing of the message that was cut
 // A join takes four or more losses in a row, which a list of generated messages seldom has.
 test "on a very noisy line, a variation between two stories keeps the rules" {
   set_time_limit(120s)
-  body = each(Body.lines, Body.empty, Body.ends_in_word, Body.ends_in_stop)
+  body = each(Body.lines, Body.empty, Body.ends_in_word, Body.ends_in_stop, Body.ends_in_space)
   story = plain_message(body, each(Trailer.plain, Trailer.foreign, Trailer.missing))
   varied = Message {
     ..story,

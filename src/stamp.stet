@@ -84,6 +84,15 @@ pub spec fn starts_stamp(bytes: [u8], at: Int) -> Bool {
   is_stamp(bytes, at, at + 13) or is_stamp(bytes, at, at + 17)
 }
 
+// A space stands just before `at`, and something other than filler before that on its line. A line
+// begins after SOH, STX, CR or LF.
+pub spec fn is_in_prose(bytes: [u8], at: Int) -> Bool {
+  0 < at <= bytes.size and bytes[at - 1] == ' ' and any word in 0..at {
+    bytes[word] is not 0x00 | 0x16 | 0x7f | ' ' | '\t'
+      and every i in word..at { bytes[i] is not 1 | 2 | '\r' | '\n' }
+  }
+}
+
 spec fn is_two_digits(bytes: [u8], at: Int, low: Int, high: Int) -> Bool {
   0 <= at <= bytes.size - 2
     and bytes[at].is_digit()

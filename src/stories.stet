@@ -115,11 +115,11 @@ fn piece_at(stream: [u8], start: Size) -> Piece {
   }
 
   // Even with no header that we'd recognize, another story can't follow a stamp that had no ETX
-  // before it, or make a trailer too long.
+  // before it, or make a trailer too long. Only a story with its ETX may cite a stamp in prose.
   claim if result.content is :story(story) {
     first = if stream[start] == soh { start + 1 } else { start }
     end = if story.lost.has(:etx) { story.trailer.end } else { story.text.end }
-    ends_at_any_stamp(stream[first..end])
+    ends_at_any_stamp(stream[first..end], allows_prose: not story.lost.has(:etx))
       and story.trailer.of(stream).trim_chars(wire.filler).size <= 50
   }
 
