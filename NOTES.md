@@ -15,11 +15,6 @@
    line. We set the story aside if it has optional information, where keywords could hide, and
    otherwise read a blank line. That's wrong only if a teleprinter's keywords were 1 to 3 digits, and
    ran into the word count.
-5. **Should an intact story that goes on after a time stamp be written out?** We set it aside, for
-   "Embargo until 071200 GMT jan 91" in its header or text, and by chance for "1250000 Jan 2026".
-   If the line only drops control characters from standard messages, such a story can't be a join,
-   and could be written out. But the stamp is the last clue to a join with a header that's garbled,
-   or that varies beyond the shape below.
 6. **What may a trailer hold besides a stamp?** We allow anything, up to 50 bytes. So if EOT, SOH, STX
    and ETX are lost, a very short story with a garbled header ends up in the trailer before it. And
    if EOT and SOH are lost, the separator in `jan 91 ZZa002` is read as part of the next source.

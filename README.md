@@ -75,20 +75,24 @@ such as `a002 u pol 4`. In its header or its trailer, that shape always counts. 
 just when the letters before the number end with the story's own source, in the same case. So "CAC40
 a perdu 2%" is prose in a story from `afp`.
 
+So is a story that goes on after a time stamp in its header or its text, unless the stamp is prose.
+It's prose if the story has its ETX, a space stands just before the stamp, and more than filler stands
+before that on its line, as in "Embargo until 071200 GMT jan 91". A line begins after SOH, STX, CR or
+LF. Every other stamp counts.
+
 ### Limits
 
 Some damage leaves, byte for byte, a well-formed message. So these are set aside even if intact:
 
-- A story that quotes a whole header, or goes on after a time stamp.
+- A story that quotes a whole header, or goes on after a time stamp that counts.
 - One with the shape of an agency's header where it counts, even by chance, as with "l'A320 a fait
   12 vols" in a story from `A`.
 
 And these aren't noticed:
 
-- Two texts are joined if ETX, EOT, SOH and STX are all lost between them, the first has no time
-  stamp, and the second has an agency's header with another source.
-- A header that's garbled, or varies beyond the shape in NOTES.md, is no clue at all. If four framing
-  characters in a row are lost too, its message can be joined to the story before it.
+- Two stories can be joined where four framing characters in a row are lost, the first story has no
+  stamp that counts, and the second header is garbled, or is an agency's own with another source. A
+  header that varies beyond the shape in NOTES.md is as good as garbled.
 - A dropout that removes a trailer and the next header along with their control characters.
 - A header with an extra line that also loses a line break is read as two lines, with wrong keywords.
   A NUL or a SYN before the STX counts as such a line.
@@ -101,7 +105,7 @@ Proved, for every feed:
   place unless that one is marked as lost, and nowhere else in its header, text or trailer. It holds
   no second header of the standard shape, and no agency's header where one counts. Its text
   runs from its STX to its ETX, or to a time stamp if the ETX was lost. Only filler comes between a
-  stamp and the ETX after it, or the story's end if the ETX was lost. A trailer has at most 50 bytes,
+  stamp that counts and the ETX after it, or the story's end if the ETX was lost. A trailer has at most 50 bytes,
   apart from filler at its ends.
 - **Confirmed edges.** A story with no SOH begins only where the table above says. One with no EOT is
   followed by an SOH, or has no more than a time stamp for its trailer.

@@ -79,7 +79,7 @@ proof fn intact_piece_is_story(stream: [u8], at: Marks) {
   prove boundaries.piece_end(stream, at.soh) == at.eot + 1
   prove find_mark(stream, stx, at.stx + 1, at.eot) is none
   prove can_be_one_header(stream[at.soh + 1..at.stx])
-  prove not continues_after_stamp(stream[at.soh + 1..at.etx])
+  prove not continues_after_stamp(stream[at.soh + 1..at.etx], has_etx: true)
   prove can_be_trailer(stream[at.etx + 1..at.eot])
 }
 

@@ -6,6 +6,8 @@ const months: List<Text> = [
   "jan", "feb", "mar", "apr", "may", "jun", "jul", "aug", "sep", "oct", "nov", "dec",
 ]
 
+const padding = ascii_set_where(byte => wire.filler.has(byte) and not wire.line_ends.has(byte))
+
 fn is_in_range(digits: [u8], low: Int, high: Int) -> Bool {
   claim if digits.size == 2 { result == is_two_digits(digits, 0, low, high) }
 
@@ -45,24 +47,43 @@ fn leading_size(bytes: [u8]) -> Size? {
   none
 }
 
-// Returns where the first stamp starts and ends.
-pub fn find(bytes: [u8]) -> (Size, Size)? {
+// Whether a word and a space come before `at` on its line, as in "Embargo until 071200 GMT jan 91".
+fn follows_word(bytes: [u8], at: Size) -> Bool {
+  require at <= bytes.size
+  claim result == is_in_prose(bytes, at)
+
+  before = bytes[..at]
+  before.last() == ' '
+    and before.trim_end_chars(padding).last() is some(last)
+    and last is not wire.soh | wire.stx | '\r' | '\n'
+}
+
+// Returns where the first stamp starts and ends. With `skips_prose`, it's the first that isn't in
+// prose.
+pub fn find(bytes: [u8], skips_prose: Bool = false) -> (Size, Size)? {
   claim if result is some((start, end)) { start < end <= bytes.size }
   claim if result is some((start, end)) {
-    is_stamp(bytes, start, end) and every at in 0..start { not starts_stamp(bytes, at) }
+    is_stamp(bytes, start, end)
+      and counts(bytes, start, skips_prose)
+      and every at in 0..start { not counts(bytes, at, skips_prose) }
   } else {
-    every at in 0..bytes.size { not starts_stamp(bytes, at) }
+    every at in 0..bytes.size { not counts(bytes, at, skips_prose) }
   }
 
   var from = 0
   while wire.next_digit(bytes, from) is some(at) {
-    invariant every before in 0..from { not starts_stamp(bytes, before) }
+    invariant every before in 0..from { not counts(bytes, before, skips_prose) }
 
     from = at + 1
-    if stamp_end(bytes, at) is some(end) { return (at, end) }
+    end = stamp_end(bytes, at) else continue
+    if not (skips_prose and follows_word(bytes, at)) { return (at, end) }
   }
 
   none
+}
+
+spec fn counts(bytes: [u8], at: Int, skips_prose: Bool) -> Bool {
+  starts_stamp(bytes, at) and not (skips_prose and is_in_prose(bytes, at))
 }
 
 // What a stamp is, byte by byte.
@@ -122,6 +143,22 @@ spec fn is_month(first: u8, second: u8, third: u8) -> Bool {
 expect find("071045 GMT jan 91") == (0, 17)
 expect find("312359 DEC 26 010000 jan 27") == (0, 13)
 expect find("It ended 2-1071045 Jan 91\r\n") == (12, 25)
+
+test "a stamp is in prose after a word and a space on its line" {
+  text = "{each("Until ", "Until   ", ". ", "A\r\nB\t\u{16} ", "\u{c} ")}071045 jan 91"
+  expect find(text, skips_prose: true) is none
+  expect find(text) == (text.size - 13, text.size)
+}
+
+test "any other stamp counts, even after one in prose" {
+  before =
+    each("", " ", "Until\t", "Until (", "1", "Until \u{0}", "A\r ", "A\n\t\u{7f} ", "A\u{2} ")
+  text = "{each("", "Until 061200 jan 91\n")}{before}071045 jan 91"
+  expect find(text, skips_prose: true) == (text.size - 13, text.size)
+}
+
+// The second stamp begins with the last digit of the first.
+expect find("Until 061200 jan 9071045 jan 91", skips_prose: true) == (18, 31)
 
 test "ordinary numbers and dates aren't stamps" {
   text = each(

@@ -215,7 +215,9 @@ fn read_story(stream: [u8], span: Span) -> Story {
 
   etx_at = find_mark(stream, etx, text_start, end)
   is_end_marked = has_eot or stream.get(end) == soh
-  if continues_after_stamp(stream[start..(etx_at else end)]) { fail Damage.run_on }
+  before_etx = stream[start..(etx_at else end)]
+  if continues_after_stamp(before_etx, has_etx: etx_at is not none) { fail Damage.run_on }
+
   (text_end, trailer_start) = if etx_at is some(at) {
     (at, at + 1)
   } else {
@@ -275,6 +277,7 @@ fn can_be_trailer(bytes: [u8]) -> Bool {
 }
 
 // A stamp ends a story, so what follows one may be the next, with a header that we don't recognize.
-fn continues_after_stamp(bytes: [u8]) -> Bool {
-  stamp.find(bytes) is some((_, end)) and not wire.is_filler(bytes[end..])
+// A story may cite one in prose, unless it lost its ETX and a stamp has to show where it ends.
+fn continues_after_stamp(bytes: [u8], has_etx: Bool) -> Bool {
+  stamp.find(bytes, skips_prose: has_etx) is some((_, end)) and not wire.is_filler(bytes[end..])
 }

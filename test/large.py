@@ -64,6 +64,7 @@ for unit in [b"\x01", b"\x04\r\n", b"a001 1 i 1 ", b"\x03071045 jan 91", b"0", b
     assert [story["text"] for story in run(unit * 300_000 + last)] == ["Whole."], unit
 
 # So would one that started over at each near miss inside a story.
-for unit in ["a", "0", "a00 ", " b002 u pol 4 lead", " b002 u pol 4   ", "071045 GMT "]:
+for unit in ["a", "0", "a00 ", " b002 u pol 4 lead", " b002 u pol 4   ", "071045 GMT ",
+             "071045 GMT jan 91   "]:
     text = f"It said {unit * 1_000_000}."
     assert [story["text"] for story in run(last.replace(b"Whole.", text.encode()))] == [text], unit
