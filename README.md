@@ -37,7 +37,8 @@ bytes from 0. `Lost` names the control characters that a story was recovered wit
 
 It exits with 0 if nothing was set aside, 1 if something was, 2 for a wrong option or a feed that
 can't be read, and 3 if standard output couldn't be written. If its reader goes away, as with
-`| head`, it ends quietly with 141.
+`| head`, it ends quietly with 141. If standard error can't be written, the code is still 1, and
+`--damaged` gives the positions that were lost.
 
 ## What it reads
 
@@ -84,18 +85,30 @@ LF. Every other stamp counts.
 
 Some damage leaves, byte for byte, a well-formed message. So these are set aside even if intact:
 
-- A story that quotes a whole header, or goes on after a time stamp that counts.
+- A story with the shape of a standard header, wherever it stands, even by chance, as in "MH370 3 Mar
+  2014". A message number alone, as in "corrects byn0178", does no harm.
 - One with the shape of an agency's header where it counts, even by chance, as with "l'A320 a fait
   12 vols" in a story from `A`.
+- One that goes on after a stamp that counts, even by chance, as in "1250000 Jan 2026".
 
 And these aren't noticed:
 
 - Two stories can be joined where four framing characters in a row are lost, the first story has no
   stamp that counts, and the second header is garbled, or is an agency's own with another source. A
   header that varies beyond the shape in NOTES.md is as good as garbled.
-- A dropout that removes a trailer and the next header along with their control characters.
+- If EOT, SOH, STX and ETX are lost, a very short story with a garbled header can end up in the
+  trailer before it.
+- A story that lost its SOH has a wrong source if the capture began inside it, or if a stray letter
+  or a separator came just before it, as in `jan 91 ZZa002`. The source that was read is the one that
+  an agency's header in its text is compared with.
+- A dropout that removes a run of bytes, from inside one story to inside a later one, leaves a
+  well-formed message.
 - A header with an extra line that also loses a line break is read as two lines, with wrong keywords.
   A NUL or a SYN before the STX counts as such a line.
+- If a text ends with a time stamp of its own, has no trailer and lost its ETX, that stamp is written
+  as the trailer.
+- Keywords of 1 to 3 digits are read as part of the word count if they ran into it, and a teleprinter's
+  CR CR LF follows.
 
 ## What's proved, and what's tested
 
@@ -110,7 +123,7 @@ Proved, for every feed:
 - **Confirmed edges.** A story with no SOH begins only where the table above says. One with no EOT is
   followed by an SOH, or has no more than a time stamp for its trailer.
 - **Intact stories come through.** The split of the whole feed has each intact message as a story
-  with all its text, whatever surrounds it, apart from the two kinds under Limits. Intact means all
+  with all its text, whatever surrounds it, apart from the three kinds under Limits. Intact means all
   four control characters, a trailer of up to 50 bytes, and a header as described above, whose lines
   end with CR, LF or both. If a lone CR comes before a blank keyword line, the header has to have a
   second CR and no optional information. These conditions are stated in bytes, and not by the

@@ -224,7 +224,7 @@ spec fn has_two_lines(bytes: [u8], at: Layout) -> Bool {
   is_line(bytes, at.information, at.information_end, at.keywords)
     and is_line(bytes, at.keywords, at.keywords_end, bytes.size)
     and (if has_information { bytes[at.information] == ' ' })
-    // A lone CR can't always be told from the blank line after it (NOTES.md, question 3).
+    // A lone CR can't always be told from the blank line after it (NOTES.md).
     and (bytes[at.keywords - 1] == '\n'
       or (any i in at.keywords..at.keywords_end { not bytes[i].is_space() })
       or (not has_information and bytes[at.keywords_end] == '\r'))

@@ -199,6 +199,14 @@ test "a header that's quoted in a header doesn't take over its story" {
     == ["A: One. -EOT", "no_text_start", "uncertain_start"]
 }
 
+test "the damage that README.md says goes unnoticed is read as it says" {
+  expect outcome("<a001 1 i 1\r\nA\r\n[One.b002 u pol 4\r\nB\r\nTwo.]>")
+    == ["A: One.b002 u pol 4\r\nB\r\nTwo."]
+  expect outcome("<a001 1 i 1\r\nA\r\n[One.]071045 jan 91????\r\nB\r\nTwo.>") == ["A: One."]
+  expect outcome("<a001 1 i 1\r\nABy our staff\r\n[One.]>") == ["ABy our staff: One."]
+  expect outcome("<a001 1 i 1\r\nA\r\n[Hold until 071200 jan 91>") == ["A: Hold until -ETX"]
+}
+
 test "a header with no SOH is uncertain after noise, or where its source runs into other letters" {
   expect outcome("{budget}?{storm[1..]}") == ["Bonn: It passed.", "no_header", "uncertain_start"]
   expect outcome("{budget.replace(">", " NNNN")}{storm[1..]}") == ["run_on", "uncertain_start"]

@@ -45,5 +45,11 @@ for file in feed long; do
   fi
 done
 
+# Losing the reports on standard error changes neither the stories nor the exit code.
+without_errors() { "$@" 2>&-; }
+
+{ printf 'noise'; cat feed; } | expect_exit 1 without_errors "$PROGRAM"
+expect_text out '    It passed.'
+
 expect_exit 0 "$PROGRAM" --help
 expect_text out usage
