@@ -110,6 +110,11 @@ pub fn parse(bytes: [u8]) -> Header? {
   claim if result is some(header) { opens_with_fields_of(bytes, header) }
   claim if result is some(header) { header.source.bytes == source_of(bytes) }
   claim if result is some(header) { header.keywords == wire.decode(keyword_line(bytes)) }
+  claim if result is some(header) {
+    header.word_count == value_of_digits(word_count_of(bytes, header), 10)
+      and header.information == wire.decode(information_of(bytes, header))
+  }
+
   claim if result is not none {
     not keyword_line(bytes).has('\r') and not keyword_line(bytes).has('\n')
   }
@@ -175,6 +180,24 @@ pub spec fn opens_with_fields_of(bytes: [u8], header: Header) -> Bool {
 // All that comes before the message number.
 pub spec fn source_of(bytes: [u8]) -> [u8] {
   bytes[..(bytes.find_where(byte => byte.is_digit()) else bytes.size)]
+}
+
+// All of the first line that follows this header's category and the space after it.
+spec fn after_category(bytes: [u8], header: Header) -> [u8] {
+  start = header.source.size + header.number.size + header.category.size + 4
+  end = bytes.find_where(byte => byte is '\r' | '\n') else bytes.size
+  if start <= end { bytes[start..end] } else { [] }
+}
+
+pub spec fn word_count_of(bytes: [u8], header: Header) -> [u8] {
+  rest = after_category(bytes, header)
+  rest[..rest.find_or_end(' ')]
+}
+
+// All of the first line that follows the word count, without the white space around it.
+pub spec fn information_of(bytes: [u8], header: Header) -> [u8] {
+  rest = after_category(bytes, header)
+  rest[rest.find_or_end(' ')..].trim()
 }
 
 // All that follows the first line, without the white space around it.

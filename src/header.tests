@@ -10,6 +10,15 @@ test "every field is read" {
   }
 }
 
+test "the optional information and the keywords may be longer than the format allows" {
+  information = "second lead, updates with the vote count and the reaction of the opposition"
+  keywords = "Bonn-Budget-Parliament-Coalition-Opposition-Taxes-Pensions-Defence-Unification-Vote"
+  header =
+    parse("byn0183 2 pol 1234 {information}\r\n{keywords}\r\n") else panic("it's well formed")
+  expect header.word_count == 1234 and header.information == information
+  expect header.keywords == keywords
+}
+
 test "the fields may be as short as the format allows" {
   expect parse("a001 6 i 0\r\n\r\n") == Header {
     source: "a",

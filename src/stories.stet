@@ -133,10 +133,12 @@ fn piece_at(stream: [u8], start: Size) -> Piece {
     stream.get(result.span.end) == soh or is_stamp_at_most(story.trailer.of(stream))
   }
 
-  // A story's priority, category and keywords are those in the bytes before its own STX.
+  // A story's fields are those in the bytes before its own STX.
   claim if result.content is :story(story) {
     own = stream[(if stream[start] == soh { start + 1 } else { start })..story.text.start - 1]
     header.opens_with_fields_of(own, story.header)
+      and story.header.word_count == value_of_digits(header.word_count_of(own, story.header), 10)
+      and story.header.information == wire.decode(header.information_of(own, story.header))
       and story.header.keywords == wire.decode(header.keyword_line(own))
   }
 

@@ -24,8 +24,13 @@ pub fn next_digit(bytes: [u8], from: Size) -> Size? {
 pub fn decode(bytes: [u8]) -> Text {
   claim if bytes.utf8() is not none { result.bytes == bytes }
   claim if every byte in bytes { byte < 0x80 } { result.bytes == bytes }
+  claim if bytes.utf8() is none { result.bytes == bytes.flat_map(byte => latin1_in_utf8(byte)) }
 
   bytes.utf8() else Text.from_latin1(bytes)
+}
+
+spec fn latin1_in_utf8(byte: u8) -> [u8] {
+  if byte < 0x80 { [byte] } else { [u8(0xc0 + byte / 64), u8(0x80 + byte % 64)] }
 }
 
 expect decode("Zürich".bytes) == "Zürich"
