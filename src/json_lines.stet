@@ -1,6 +1,6 @@
 // The output for another program to read: one JSON object on each line.
 import json { Json }
-import ./header { Priority }
+import ./header { Header, Priority }
 import ./stories { Damage, Span, Story }
 import ./wire
 
@@ -24,6 +24,15 @@ data FragmentLine is Json { offset: Int, length: Int, damage: Text, content: Tex
 pub fn story_entry(stream: [u8], span: Span, story: Story) -> Text {
   require story.text.end <= story.trailer.end <= stream.size
 
+  // A reader gets back the header, the trailer and the text, whole.
+  claim result.ends_with("\n")
+    and json.try_decode<StoryLine>(result.trim_suffix("\n")) is some(read)
+    and (read.offset, read.length) == (span.start, span.end - span.start)
+    and header_of(read) == story.header
+    and read.trailer
+      == wire.decode(stream[story.trailer.start..story.trailer.end].trim_chars(wire.filler))
+    and read.text == wire.decode(stream[story.text.start..story.text.end])
+
   fields = story.header
   line = StoryLine {
     offset: span.start,
@@ -43,8 +52,26 @@ pub fn story_entry(stream: [u8], span: Span, story: Story) -> Text {
   json.encode(line) + "\n"
 }
 
+spec fn header_of(line: StoryLine) -> Header {
+  Header {
+    source: line.source,
+    number: line.number,
+    priority: line.priority,
+    category: line.category,
+    word_count: line.word_count,
+    information: line.information,
+    keywords: line.keywords,
+  }
+}
+
 pub fn fragment_entry(stream: [u8], span: Span, damage: Damage) -> Text {
   require span.end <= stream.size
+
+  // A reader gets back all of the fragment.
+  claim result.ends_with("\n")
+    and json.try_decode<FragmentLine>(result.trim_suffix("\n")) is some(read)
+    and (read.offset, read.length) == (span.start, span.end - span.start)
+    and read.content == wire.decode(stream[span.start..span.end])
 
   content = wire.decode(span.of(stream))
   json.encode(FragmentLine {

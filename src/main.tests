@@ -99,6 +99,37 @@ test "--damaged writes the fragments, and no story" with scenarios {
   })
 }
 
+test "--damaged shows all of a long fragment" with scenarios {
+  lines = List.filled_by(10, index => {
+    "Line {index + 1} of the report says that the budget passed by a wide margin."
+  }) + ["This is the last line."]
+
+  feed = encoded("<byn0182 2 pol 145\r\nBonn\r\n{lines.join("\r\n")}\r\n]071050 GMT jan 91>")
+  with_tool(() => {
+    json = run_command("--damaged --json", input: feed)
+    expect json.exit_code == 1
+    expect json.stdout
+      == `{"offset":0,"length":750,"damage":"no_text_start",`
+        + `"content":"\u0001byn0182 2 pol 145\r\nBonn\r\n`
+        + lines.join(`\r\n`)
+        + `\r\n\u0003071050 GMT jan 91\u0004"}`
+        + "\n"
+
+    listed = run_command("--damaged", input: feed)
+    expect listed.exit_code == 1
+    expect listed.stdout == """
+      DAMAGED, DO NOT PUBLISH: byn0182 2 pol 145 (offset 0, 750 bytes): nothing marks where its text begins
+
+          ␁byn0182 2 pol 145
+          Bonn
+          {lines.join("\n    ")}
+          ␃071050 GMT jan 91␄
+
+
+      """
+  })
+}
+
 test "no bytes in a feed can pose as another entry" (noise: List<u8>, as_json: Bool) {
   options = Options { file: none, json: as_json, damaged: each(false, true) }
   stream = concat([encoded("<a001 1 i 2\r\nA\r\n["), noise, encoded("\nStory x\r]>"), noise])
