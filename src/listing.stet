@@ -6,6 +6,18 @@ import ./wire
 pub fn story_entry(stream: [u8], span: Span, story: Story) -> Text {
   require story.text.end <= story.trailer.end <= stream.size
 
+  // Each field is there whole, and so is the text.
+  spec own = story.header
+  spec trailer = stream[story.trailer.start..story.trailer.end].trim_chars(wire.filler)
+  claim result.starts_with("Story {own.source}{own.number} (")
+  claim result.contains(field("Priority", "{own.priority}"))
+  claim result.contains(field("Category", own.category))
+  claim result.contains(field("Keywords", own.keywords))
+  claim result.contains(field("Words", "{own.word_count}"))
+  claim result.contains(field("Info", own.information))
+  claim result.contains(field("Trailer", wire.decode(trailer)))
+  claim result.ends_with(body(stream[story.text.start..story.text.end]))
+
   fields = story.header
   var entry = "Story {fields.source}{fields.number} ({position(span)})\n"
   entry.add(field("Priority", "{fields.priority}"))
@@ -20,6 +32,7 @@ pub fn story_entry(stream: [u8], span: Span, story: Story) -> Text {
 
 pub fn fragment_entry(stream: [u8], span: Span, damage: Damage) -> Text {
   require span.end <= stream.size
+  claim result.ends_with(body(stream[span.start..span.end]))
 
   "DAMAGED, DO NOT PUBLISH: {damage_summary(stream, span, damage)}\n" + body(span.of(stream))
 }
@@ -39,43 +52,123 @@ fn position(span: Span) -> Text {
 }
 
 fn field(label: Str, value: Str) -> Text {
+  claim value.is_empty() or result.ends_with("{visible(value)}\n")
+
   if value.is_empty() { "" } else { "{"{label}:".pad_end(10)}{visible(value)}\n" }
 }
 
 // Every line is indented, so that a story's text can't pose as the start of another entry.
 fn body(bytes: [u8]) -> Text {
+  claim ink(result) == ink(wire.decode(bytes))
+
   if bytes.is_empty() { return "\n" }
 
   var shown = "\n"
+  proof parts_keep_ink(wire.decode(bytes).trim_suffix("\n"), '\n')
   for line in wire.decode(bytes).trim_suffix("\n").split('\n') {
+    invariant ink(shown) + _rest.remaining().flat_map(left => ink(left)) == ink(wire.decode(bytes))
+
+    spec before = shown
+    prove not line.has('\n')
+    spec trimmed = line.trim_end_chars("\r")
+    proof parts_keep_ink(trimmed, '\r')
+    proof parts_have_no_lf(trimmed)
+    prove ink(line[trimmed.size..]) == []
+    prove ink(line) == ink(trimmed)
+
     // A CR by itself ends a line that lost its LF.
     for part in line.trim_end_chars("\r").split('\r') {
-      shown.add(if part.is_empty() { "\n" } else { "    {visible(part)}\n" })
+      invariant ink(shown) + _rest.remaining().flat_map(left => ink(left))
+        == ink(before) + ink(line)
+      invariant every left in _rest.remaining() { not left.has('\n') }
+
+      shown.add(indented(part))
     }
   }
 
   shown + "\n"
 }
 
+fn indented(line: Str) -> Text {
+  proved require not line.has('\r') and not line.has('\n')
+  claim ink(result) == ink(line)
+
+  proof ink_follows_from_outline(line)
+  proof ink_follows_from_outline(visible(line))
+  if line.is_empty() { "\n" } else { "    {visible(line)}\n" }
+}
+
 // Replaces whatever a terminal would act on, other than a tab. An ASCII control character becomes
 // its picture, such as ␂.
 fn visible(text: Str) -> Text {
   claim every byte in result.bytes { byte == '\t' or (byte >= 0x20 and byte != 0x7f) }
+  claim outline(result) == outline(text)
 
   var shown = ""
   for char in text.chars {
-    shown.push_char(
-      if char == '\t' or not char.is_unsafe_to_print() {
-        char
-      } else if Int(char) < 0x20 {
-        Char.of(u32(0x2400 + Int(char))) else panic("a control picture is a character")
-      } else {
-        '\u{fffd}'
-      }
-    )
+    invariant outline(shown) + outline(_rest) == outline(text)
+
+    shown.push_char(visible_char(char))
   }
 
   shown
+}
+
+fn visible_char(char: Char) -> Char {
+  claim outline("{result}") == outline("{char}")
+
+  if char == '\t' or not char.is_unsafe_to_print() {
+    char
+  } else if Int(char) < 0x20 {
+    Char.of(u32(0x2400 + Int(char))) else panic("a control picture is a character")
+  } else {
+    '\u{fffd}'
+  }
+}
+
+// One byte for each character: itself if it's printable ASCII, and otherwise a question mark.
+spec fn outline(text: [u8]) -> [u8] { text.flat_map(byte => outline_of(byte)) }
+
+// The same, without spaces and line breaks.
+spec fn ink(text: [u8]) -> [u8] {
+  text.flat_map(byte => if byte is ' ' | '\r' | '\n' { [] } else { outline_of(byte) })
+}
+
+spec fn outline_of(byte: u8) -> [u8] {
+  match byte {
+    ' '..='~' => [byte]
+    0x80..=0xbf => []  // This continues a character.
+    else => ['?']
+  }
+}
+
+proof fn ink_follows_from_outline(line: [u8]) {
+  require not line.has('\r') and not line.has('\n')
+  claim ink(line) == outline(line).filter(byte => byte != ' ')
+
+  if line.size > 0 { ink_follows_from_outline(line[..line.size - 1]) }
+}
+
+proof fn parts_keep_ink(text: [u8], line_end: u8) {
+  require line_end is '\r' | '\n'
+  claim text.parts(line_end).flat_map(part => ink(part)) == ink(text)
+
+  parts_rejoin(text, text.parts(line_end), [line_end])
+  join_keeps_ink(text.parts(line_end), line_end)
+}
+
+proof fn parts_have_no_lf(line: [u8]) {
+  require not line.has('\n')
+  claim every part in line.parts('\r') { not part.has('\n') }
+
+  if line.find('\r') is some(at) { parts_have_no_lf(line[at + 1..]) }
+}
+
+proof fn join_keeps_ink(parts: [[u8]], line_end: u8) {
+  require line_end is '\r' | '\n'
+  claim ink(parts.join([line_end])) == parts.flat_map(part => ink(part))
+
+  if parts.size > 0 { join_keeps_ink(parts[..parts.size - 1], line_end) }
 }
 
 expect visible("a\tb\u{1b}[2J\u{9b}é\u{202e}") == "a\tb␛[2J\u{fffd}é\u{fffd}"

@@ -67,6 +67,29 @@ test "Latin-1 is converted, and a terminal's controls are disarmed" with scenari
   })
 }
 
+test "the listing shows long fields whole" with scenarios {
+  information = "second lead, updates with the vote count and the reaction of the opposition"
+  keywords = "Bonn-Budget-Parliament-Coalition-Opposition-Taxes-Pensions-Defence-Unification-Vote"
+  feed = "<byn0183 2 pol 1234 {information}\r\n{keywords}\r\n[It passed.\r\n]071050 GMT jan 91>"
+  with_tool(() => {
+    expect run_command("", input: encoded(feed)) == CommandResult {
+      stdout: """
+        Story byn0183 (offset 0, 214 bytes)
+        Priority: 2
+        Category: pol
+        Keywords: {keywords}
+        Words:    1234
+        Info:     {information}
+        Trailer:  071050 GMT jan 91
+
+            It passed.
+
+
+        """,
+    }
+  })
+}
+
 test "--json writes each story on a line, with its text exactly as it arrived" with scenarios {
   with_tool(() => {
     expect run_command("--json", input: encoded(budget + storm[1..])) == CommandResult {
