@@ -153,7 +153,6 @@ proof fn parts_keep_ink(text: [u8], line_end: u8) {
   require line_end is '\r' | '\n'
   claim text.parts(line_end).flat_map(part => ink(part)) == ink(text)
 
-  parts_rejoin(text, text.parts(line_end), [line_end])
   join_keeps_ink(text.parts(line_end), line_end)
 }
 
