@@ -68,3 +68,28 @@ for unit in ["a", "0", "a00 ", " b002 u pol 4 lead", " b002 u pol 4   ", "071045
              "071045 GMT jan 91   "]:
     text = f"It said {unit * 1_000_000}."
     assert [story["text"] for story in run(last.replace(b"Whole.", text.encode()))] == [text], unit
+
+# Every part that has no limit is written in full, in each output, from UTF-8 or from Latin-1.
+information, keywords, line = (" ".join(f"{word}-{index}" for index in range(200_000))
+                               for word in ["léad", "Zürich", "Grüezi"])
+lines = [line] + [f"Line {index}" for index in range(200_000)]
+text, trailer = "\r\n".join(lines), "071045 GMT jan 91 " + "N" * 32
+message = f"\x01byn0183 2 pol 1234 {information}\r\n{keywords}\r\n\x02{text}\x03{trailer}\x04"
+for encoding in ["utf-8", "latin-1"]:
+    feed = message.encode(encoding)
+    [story] = run(feed)
+    assert story == {
+        "offset": 0, "length": len(feed), "source": "byn", "number": "0183", "priority": 2,
+        "category": "pol", "keywords": keywords, "word_count": 1234, "information": information,
+        "trailer": trailer, "lost": [], "text": text}, encoding
+    assert run_command(feed).stdout.decode().split("\n") == [
+        f"Story byn0183 ({position(story)})", "Priority: 2", "Category: pol",
+        f"Keywords: {keywords}", "Words:    1234", f"Info:     {information}",
+        f"Trailer:  {trailer}", "", *(f"    {line}" for line in lines), "", ""], encoding
+
+    damaged = message.replace("\x02", "")
+    [fragment] = run(damaged.encode(encoding), "--damaged")
+    assert fragment["content"] == damaged, encoding
+    shown = damaged.translate(str.maketrans("\x01\x03\x04", "␁␃␄")).split("\r\n")
+    assert run_command(damaged.encode(encoding), "--damaged").stdout.decode().split("\n")[1:] == [
+        "", *(f"    {line}" for line in shown), "", ""], encoding
