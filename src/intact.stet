@@ -85,11 +85,12 @@ proof fn intact_piece_is_story(stream: [u8], at: Marks) {
   prove can_be_trailer(stream[at.etx + 1..at.eot])
 }
 
-// The proof above would also pass if no message could meet its conditions. This one does.
+// The proof above would also pass if no message could meet its conditions. This one does, though it
+// has the shape of an agency's header at the start of a line, and goes on after a stamp.
 pub proof fn some_message_is_intact(stream: [u8]) {
-  require stream == "\u{1}a001 1 i 1\r\nA\r\n\u{2}x\u{3}\u{4}".bytes
+  require stream == "\u{1}a001 1 i 1\r\nA\r\n\u{2}G20 a b 1 071045 jan 91.\u{3}\u{4}".bytes
 
-  spec at = Marks { soh: 0, stx: 16, etx: 18, eot: 19 }
+  spec at = Marks { soh: 0, stx: 16, etx: 41, eot: 42 }
   claim is_intact(stream, at) and quotes_no_clue(stream, at)
 
   layout = header.Layout {
