@@ -116,36 +116,45 @@ Proved, for every feed:
 
 - **No mixing.** A story is one unbroken run of the feed. It has each of SOH, STX, ETX and EOT in its
   place unless that one is marked as lost, and nowhere else in its header, text or trailer. It holds
-  no second header of the standard shape, and no agency's header where one counts. Its text
-  runs from its STX to its ETX, or to a time stamp if the ETX was lost. Only filler comes between a
-  stamp that counts and the ETX after it, or the story's end if the ETX was lost. A trailer has at most 50 bytes,
-  apart from filler at its ends.
+  no second header of the standard shape, and no agency's header where one counts. Its text runs from
+  its STX to its ETX, or to a time stamp if the ETX was lost. Only filler comes between a stamp that
+  counts and the ETX after it, or the story's end if the ETX was lost. A trailer has at most 50
+  bytes, apart from filler at its ends.
 - **Confirmed edges.** A story with no SOH begins only where the table above says. One with no EOT is
   followed by an SOH, or has no more than a time stamp for its trailer.
 - **Intact stories come through.** The split of the whole feed has each intact message as a story
-  with all its text, whatever surrounds it, apart from the three kinds under Limits. Intact means all
-  four control characters, a trailer of up to 50 bytes, and a header as described above, whose lines
-  end with CR, LF or both. If a lone CR comes before a blank keyword line, the header has to have a
-  second CR and no optional information. These conditions are stated in bytes, and not by the
-  program's own readers.
+  with all its fields and text, whatever surrounds it, apart from the three kinds under Limits.
+  Intact means all four control characters, a trailer of up to 50 bytes, and a header as described
+  above, whose lines end with CR, LF or both. If a lone CR comes before a blank keyword line, the
+  header has to have a second CR and no optional information. These conditions are stated in bytes,
+  and not by the program's own readers.
 - **Its own fields.** A story's source, number, priority and category are the bytes that its header
-  opens with. Its keywords are decoded from the one line between that header's first line and its STX.
+  opens with. Its word count is the number after them, its optional information is all the rest of
+  that line, and its keywords are the one line between that and its STX. Those two lose only the white
+  space at their ends, and are decoded from UTF-8 or Latin-1.
 - **Nothing vanishes.** The pieces cover the feed with no gap or overlap, and only idle bytes are
   classed as filler.
+- **Entries are whole.** A JSON line reads back as the piece's position, with all of a story's header
+  fields, trailer and text, or all of a fragment. An entry in the listing has every character of each
+  header field and the trailer, and every one of a text or a fragment but its spaces and line breaks.
+  There, printable ASCII is proved to stay as it is, and any other character to keep its place.
 - **No crash.** The command never panics, from reading its options to writing its output, though it
   can run out of memory. Finding each piece and formatting its entry always end.
 
-The first five stop at the pieces that the splitter returns. Only tested:
+The first five stop at the pieces that the splitter returns, and the sixth at the entry that's made
+from one piece. Only tested:
 
-- That the listing, the JSON and standard error show those pieces, that nothing in a feed can pose as
-  an entry, and the exit codes.
+- That the command writes each entry out, in order and in full, and reports each fragment on standard
+  error, that nothing in a feed can pose as an entry, and the exit codes.
+- The listing's layout and how it shows other characters, and the lost marks and the reason for damage
+  in either output.
 - That the damaged stories in the table are recovered, that one that lost its ETX has all its text,
   and that EOT or SOH has to follow its stamp.
 - That messages with agency variations are set aside.
-- The word count, the optional information, and decoding Latin-1.
 - That awkward feeds don't make the command slow.
 
-The tests compare the splitter with a model of a noisy line, which also sends blank keyword lines and
-nine agency variations. They try all 65,536 ways for two neighboring stories to lose their framing
-and header line breaks, end a capture at each byte of a message, and run the built command on a noisy
-feed of 20,000 stories.
+The tests compare the splitter with a model of a noisy line, which also sends blank keyword lines,
+nine agency variations, and prose that has a stamp or a header's shape. They try all 65,536 ways for
+two neighboring stories to lose their framing and header line breaks, and end a capture at each byte
+of a message. They run the built command on a noisy feed of 20,000 stories, and on a story and a
+fragment whose information, keywords and text are each over 2 MB.
