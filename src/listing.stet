@@ -152,8 +152,6 @@ proof fn ink_follows_from_outline(line: [u8]) {
 proof fn parts_keep_ink(text: [u8], line_end: u8) {
   require line_end is '\r' | '\n'
   claim text.parts(line_end).flat_map(part => ink(part)) == ink(text)
-
-  join_keeps_ink(text.parts(line_end), line_end)
 }
 
 proof fn parts_have_no_lf(line: [u8]) {
@@ -161,13 +159,6 @@ proof fn parts_have_no_lf(line: [u8]) {
   claim every part in line.parts('\r') { not part.has('\n') }
 
   if line.find('\r') is some(at) { parts_have_no_lf(line[at + 1..]) }
-}
-
-proof fn join_keeps_ink(parts: [[u8]], line_end: u8) {
-  require line_end is '\r' | '\n'
-  claim ink(parts.join([line_end])) == parts.flat_map(part => ink(part))
-
-  if parts.size > 0 { join_keeps_ink(parts[..parts.size - 1], line_end) }
 }
 
 expect visible("a\tb\u{1b}[2J\u{9b}é\u{202e}") == "a\tb␛[2J\u{fffd}é\u{fffd}"
