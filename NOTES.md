@@ -16,6 +16,9 @@ None.
    reported, or in the idle filler between messages.
 5. No feed crashes or hangs the command, and nothing in a feed can pose as the command's own output.
 6. Whatever is written, story or fragment, is written in full.
+7. `--missing` hides no loss. A number that a round covers is listed exactly once for that round if
+   the round has no story with it, or has a fragment with it that isn't replaced.
+8. `--missing` lists nothing else.
 
 ## Other rules
 
@@ -35,3 +38,8 @@ None.
 - Each field, text and fragment is read as UTF-8 if it's valid as that, and otherwise as Latin-1.
 - The listing indents text, and shows control characters as pictures such as ␂, or as U+FFFD. JSON
   keeps them, along with the line breaks as they arrived.
+- A fragment's header needs only the shape of its first five fields to give it a number. One digit of
+  the word count is enough, and whatever follows that doesn't matter.
+- A number can be 0. A later round that has it covers it, and one that doesn't reaches down only to 1.
+- A number that belongs to the round before can raise that round's highest, or lower its lowest.
+- `--missing` takes seconds on a capture of 100 MB, however many series, rounds or repeats it has.
