@@ -19,6 +19,16 @@ pub data Header {
   keywords: Text,
 }
 
+pub type Number = u16 where it <= 9999
+pub type Digits = Int where 3 <= it <= 4
+
+// Message numbers are only comparable if they have the same source and the same count of digits.
+pub data Series { source: [u8], digits: Digits }
+
+// What a resend has in common with the message that it replaces, within a series. A damaged message
+// may have any digit as its priority.
+pub data Label { number: Number, priority: u8, category: [u8] }
+
 // The positions just after the fields that open a header.
 data FieldEnds { source: Size, number: Size, category: Size, word_count: Size }
 
@@ -64,6 +74,19 @@ pub fn starts_at(bytes: [u8], at: Size) -> Bool {
 
 // Returns the fields that these bytes open with, as in "byn0178 2 pol 195".
 pub fn opening(bytes: [u8]) -> Text? { wire.decode(bytes[..(try field_ends(bytes, 0)).word_count]) }
+
+// Reads the series and the label that these bytes open with, even if the rest is damaged.
+pub fn identify(bytes: [u8]) -> (Series, Label)? {
+  ends = try field_ends(bytes, 0)
+  series = Series { source: bytes[..ends.source], digits: ends.number - ends.source }
+  label = Label {
+    number: try Number.of(try bytes[ends.source..ends.number].parse_digits(10)),
+    priority: bytes[ends.number + 1] - '0',
+    category: bytes[ends.number + 3..ends.category],
+  }
+
+  (series, label)
+}
 
 // What every header begins with: a source of 1 to 3 letters, a number of 3 or 4 digits, and then,
 // each after a space, a digit, a category of 1 to 3 letters, and the first digit of a word count.
