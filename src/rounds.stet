@@ -1,0 +1,48 @@
+// Divides a series into rounds. An agency starts counting again at midnight, or when its digits run
+// out, so the same number stands for another message in each round.
+import ./arrivals { Arrival }
+import ./header { Digits, Number }
+
+const max_restart = 20  // A new round begins with at most this number.
+const max_drift = 100   // A number this close to a round's highest may be in that round.
+
+pub type Round { pub readonly arrivals: List<Arrival>, pub readonly highest: Number }
+
+fn Round.new(take first: Arrival) -> Round {
+  Round { highest: first.label.number, arrivals: [first] }
+}
+
+fn Round.add(edit self, take arrival: Arrival) {
+  @highest = max(@highest, arrival.label.number)
+  @arrivals.push(arrival)
+}
+
+// Adds the next arrival in a series to that series' rounds, which are in the order that they began.
+pub fn add(edit rounds: List<Round>, take arrival: Arrival) {
+  index = place(rounds, arrival.label.number)
+  if index == rounds.size { rounds.push(Round(arrival)) } else { rounds[index].add(arrival) }
+}
+
+// Returns the index of this number's round, which is `rounds.size` if it begins a new one.
+fn place(rounds: [Round], number: Int) -> Size {
+  newest = rounds.last() else return 0
+  if number <= max_restart and newest.highest - number > max_drift { return rounds.size }
+
+  is_late = rounds.size >= 2
+    and number - newest.highest > max_drift
+    and (number - rounds[rounds.size - 2].highest).abs() <= max_drift
+  if is_late { rounds.size - 2 } else { rounds.size - 1 }
+}
+
+// Returns the first and the last number that the agency must have sent in this round.
+pub fn covered(rounds: [Round], index: Size, digits: Digits) -> (Number, Number) {
+  require index < rounds.size
+
+  round = rounds[index]
+  var lowest = round.highest
+  for arrival in round.arrivals { lowest = min(lowest, arrival.label.number) }
+
+  (nearly_full, full): (Number, Number) = if digits == 3 { (980, 999) } else { (9980, 9999) }
+  has_run_out = index < rounds.size - 1 and round.highest >= nearly_full
+  (if index > 0 { min(lowest, 1) } else { lowest }, if has_run_out { full } else { round.highest })
+}
