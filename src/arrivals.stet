@@ -8,6 +8,7 @@ pub data Arrival { label: Label, is_story: Bool, offset: Size }
 
 // A fragment needs its SOH, since without that its source may have lost or gained a letter.
 pub fn of_piece(stream: [u8], piece: Piece) -> (Series, Arrival)? {
+  from stream
   require piece.span.end <= stream.size
 
   bytes = piece.span.of(stream)

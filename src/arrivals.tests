@@ -6,7 +6,7 @@ fn numbers(feed: Str) -> List<Text> {
   stories.split(stream).map(piece => {
     (series, arrival) = of_piece(stream, piece) else return "no number"
     label = arrival.label
-    name = wire.decode(series.source) + Int(label.number).zero_pad(series.digits)
+    name = wire.decode(series.source) + series.spell(label.number)
     kind = if arrival.is_story { "story" } else { "fragment" }
     "{kind} {name} {label.priority} {wire.decode(label.category)} at {arrival.offset}"
   })

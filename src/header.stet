@@ -25,6 +25,9 @@ pub type Digits = Int where 3 <= it <= 4
 // Message numbers are only comparable if they have the same source and the same count of digits.
 pub data Series { source: [u8], digits: Digits }
 
+// Writes a number as this series' headers do, with leading zeros.
+pub fn Series.spell(self, number: Number) -> Text { Int(number).zero_pad(@digits) }
+
 // What a resend has in common with the message that it replaces, within a series. A damaged message
 // may have any digit as its priority.
 pub data Label { number: Number, priority: u8, category: [u8] }

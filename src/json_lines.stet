@@ -1,6 +1,7 @@
 // The output for another program to read: one JSON object on each line.
 import json { Json }
-import ./header { Header, Priority }
+import ./header { Header, Priority, Series }
+import ./losses { Loss }
 import ./stories { Damage, Span, Story }
 import ./wire
 
@@ -20,6 +21,19 @@ data StoryLine is Json {
 }
 
 data FragmentLine is Json { offset: Int, length: Int, damage: Text, content: Text }
+
+data NotSeenLine is Json { source: Text, round: Int, first: Text, last: Text, status: Text }
+
+data DamagedLine is Json {
+  source: Text,
+  round: Int,
+  first: Text,
+  last: Text,
+  status: Text,
+  priority: u8,
+  category: Text,
+  offset: Int,
+}
 
 pub fn story_entry(stream: [u8], span: Span, story: Story) -> Text {
   require story.text.end <= story.trailer.end <= stream.size
@@ -79,5 +93,23 @@ pub fn fragment_entry(stream: [u8], span: Span, damage: Damage) -> Text {
     length: span.size(),
     damage: damage.name,
     content,
+  }) + "\n"
+}
+
+pub fn loss_entry(series: Series, round: Int, loss: Loss) -> Text {
+  source = wire.decode(series.source)
+  (first, last) = (series.spell(loss.first), series.spell(loss.last))
+  fragment = loss.fragment
+    else return json.encode(NotSeenLine { source, round, first, last, status: "not_seen" }) + "\n"
+
+  json.encode(DamagedLine {
+    source,
+    round,
+    first,
+    last,
+    status: "damaged",
+    priority: fragment.label.priority,
+    category: wire.decode(fragment.label.category),
+    offset: fragment.offset,
   }) + "\n"
 }

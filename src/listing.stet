@@ -1,5 +1,6 @@
 // The output for a person to read.
-import ./header
+import ./header { Series }
+import ./losses { Loss }
 import ./stories { Damage, Span, Story }
 import ./wire
 
@@ -45,6 +46,17 @@ pub fn damage_summary(stream: [u8], span: Span, damage: Damage) -> Text {
   bytes = span.of(stream)
   name = header.opening(bytes.strip_prefix([wire.soh]) else bytes) else "a fragment"
   "{name} ({position(span)}): {damage.explanation}"
+}
+
+pub fn loss_entry(series: Series, round: Int, loss: Loss) -> Text {
+  source = wire.decode(series.source)
+  var entry = "{source}{series.spell(loss.first)}"
+  if loss.last != loss.first { entry.add("-{source}{series.spell(loss.last)}") }
+  entry.add(" (round {round}): ")
+
+  fragment = loss.fragment else return entry + "not seen\n"
+  (priority, category) = (fragment.label.priority, wire.decode(fragment.label.category))
+  entry + "damaged, priority {priority}, {category}, offset {fragment.offset}\n"
 }
 
 fn position(span: Span) -> Text {

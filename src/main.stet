@@ -5,6 +5,7 @@ import cli
 import io
 import ./json_lines
 import ./listing
+import ./missing
 import ./stories
 
 // Splits a captured IPTC 7901 feed into stories, and sets aside what's damaged.
@@ -12,7 +13,8 @@ data Options {
   file: cli.FileOrDash?,  // the feed, or standard input if there's none
   json: Bool,             // write one JSON object on each line
   damaged: Bool,          // write the damaged fragments in place of the stories
-}
+  missing: Bool,          // write the messages to ask for again in place of the stories
+} where not (missing and damaged), "--missing and --damaged can't be used together"
 
 Options is cli.Cli { file as "FILE" }
 
@@ -48,11 +50,39 @@ fn write_feed(stream: [u8], options: Options, add: fn([u8]) fails io.Error) -> B
     if entry(stream, piece, options) is some(text) { add(text) }
     if piece.content is :damaged(damage) {
       has_damage = true
-      io.print_error("wiresplit: set aside {listing.damage_summary(stream, piece.span, damage)}")
+      report_fragment(stream, piece.span, damage)
     }
   }
 
   has_damage
+}
+
+// Writes the list of messages to ask for again, and reports each fragment on standard error.
+// Returns whether anything is missing, which a fragment with no number may be.
+fn write_missing(stream: [u8], options: Options, add: fn([u8]) fails io.Error) -> Bool {
+  var tally = missing.Tally()
+  for piece in stories.split(stream) {
+    tally.add(stream, piece)
+    if piece.content is :damaged(damage) { report_fragment(stream, piece.span, damage) }
+  }
+
+  var has_loss = false
+  tally.each_loss((series, round, loss) => {
+    has_loss = true
+    if options.json {
+      add(json_lines.loss_entry(series, round, loss))
+    } else {
+      add(listing.loss_entry(series, round, loss))
+    }
+  })
+
+  has_loss or tally.has_unnumbered_fragment
+}
+
+fn report_fragment(stream: [u8], span: stories.Span, damage: stories.Damage) {
+  proved require span.end <= stream.size
+
+  io.print_error("wiresplit: set aside {listing.damage_summary(stream, span, damage)}")
 }
 
 fn main() -> u8 {
@@ -61,10 +91,16 @@ fn main() -> u8 {
     return io.report(2, "wiresplit: {e}")
   }
 
-  var has_damage = false
-  io.with_stdout(add => has_damage = write_feed(stream, options, add)) catch e {
+  var is_incomplete = false
+  io.with_stdout(add => {
+    is_incomplete = if options.missing {
+      write_missing(stream, options, add)
+    } else {
+      write_feed(stream, options, add)
+    }
+  }) catch e {
     return io.report(3, "wiresplit: the output is incomplete: {e}")
   }
 
-  if has_damage { 1 } else { 0 }
+  if is_incomplete { 1 } else { 0 }
 }

@@ -154,7 +154,7 @@ test "--damaged shows all of a long fragment" with scenarios {
 }
 
 test "no bytes in a feed can pose as another entry" (noise: List<u8>, as_json: Bool) {
-  options = Options { file: none, json: as_json, damaged: each(false, true) }
+  options = Options { file: none, json: as_json, damaged: each(false, true), missing: false }
   stream = concat([encoded("<a001 1 i 2\r\nA\r\n["), noise, encoded("\nStory x\r]>"), noise])
   for piece in stories.split(stream) {
     text = entry(stream, piece, options) else continue
@@ -174,7 +174,7 @@ test "no character in any part of a story can start a line or act on a terminal"
   pose = "a{char}Story x"
   stream = encoded("<a001 1 i 2 {pose}\r\n{pose}\r\n[{pose}]{pose}\nStory y\rStory z>")
   [piece] = stories.split(stream).list() else panic("the feed is one message")
-  options = Options { file: none, json: false, damaged: false }
+  options = Options { file: none, json: false, damaged: false, missing: false }
   text = entry(stream, piece, options) else panic("the message is a story")
 
   expect text.lines().map(line => line.cut(' ').0).join(",")
@@ -198,5 +198,139 @@ test "a reader that goes away ends the tool with 141" with scenarios {
     process = start_command("feed")
     process.close_output()
     expect process.wait_for_exit(1m) == 141
+  })
+}
+
+// A message with these first fields. It's a story, or a fragment if it has no STX.
+fn story(fields: Str) -> Text { "<{fields} 1\r\nK\r\n[Text.]071045 GMT jan 91>" }
+fn fragment(fields: Str) -> Text { story(fields).replace("[", "") }
+
+// A story for each of these message numbers.
+fn stories_numbered(numbers: Str) -> Text {
+  numbers.words().map(number => story("{number} 3 pol")).join("")
+}
+
+// Whatever is listed, standard error has to be as it is without --missing.
+fn expect_missing(options: Str, messages: [Text], exit_code: u8, stdout: Str) {
+  input = encoded(messages.join(""))
+  with_tool(() => {
+    stderr = run_command("", input: input).stderr
+    expect run_command("--missing {options}", input: input)
+      == CommandResult { exit_code, stdout, stderr }
+  })
+}
+
+test "--missing lists what wasn't seen and what's damaged, round by round" with scenarios {
+  feed = [
+    story("byn0178 3 pol"),
+    fragment("byn0182 1 pol"),
+    stories_numbered("byn0183 byn0001 byn0003"),
+  ]
+
+  expect_missing("", feed, 1, """
+    byn0179-byn0181 (round 1): not seen
+    byn0182 (round 1): damaged, priority 1, pol, offset 46
+    byn0002 (round 2): not seen
+
+    """)
+}
+
+test "--missing --json keeps each series apart, and counts recovered stories" with scenarios {
+  feed = [
+    stories_numbered("byn0178 a007 A008 a0008"),
+    fragment("byn0182 1 pol"),
+    story("a009 3 pol").replace("]", ""),
+    story("a004 3 pol"),
+    story("byn0180 3 pol").replace("<", ""),
+  ]
+
+  lines = [
+    `{"source":"byn","round":1,"first":"0179","last":"0179","status":"not_seen"}`,
+    `{"source":"byn","round":1,"first":"0181","last":"0181","status":"not_seen"}`,
+    `{"source":"byn","round":1,"first":"0182","last":"0182","status":"damaged",`
+      + `"priority":1,"category":"pol","offset":176}`,
+    `{"source":"a","round":1,"first":"005","last":"006","status":"not_seen"}`,
+    `{"source":"a","round":1,"first":"008","last":"008","status":"not_seen"}`,
+  ]
+
+  expect_missing("--json", feed, 1, lines.join("\n") + "\n")
+}
+
+test "--missing reports replaced fragments, but lists nothing and exits with 0" with scenarios {
+  feed = [
+    story("a001 3 pol"),
+    fragment("a002 3 pol"),
+    story("a004 3 pol"),
+    story("a002 3 pol").replace("]", ""),
+    story("a003 3 pol"),
+    fragment("a001 3 pol"),
+  ]
+
+  expect_missing("", feed, 0, "")
+}
+
+test "--missing gives the first fragment that no story matches" with scenarios {
+  feed = [
+    fragment("a010 3 pol"),
+    fragment("a010 2 eco"),
+    fragment("a010 1 pol"),
+    story("a010 3 pol"),
+    fragment("a011 7 pol"),
+    fragment("a012 3 POL"),
+    story("a012 3 pol"),
+    fragment("a013 3 pol").replace("<", ""),
+    story("a014 3 pol"),
+  ]
+
+  expect_missing("", feed, 1, """
+    a010 (round 1): damaged, priority 2, eco, offset 42
+    a011 (round 1): damaged, priority 7, pol, offset 169
+    a012 (round 1): damaged, priority 3, POL, offset 211
+    a013 (round 1): not seen
+
+    """)
+}
+
+test "--missing follows a series whose digits run out" with scenarios {
+  feed = [
+    story("a995 3 pol"),
+    fragment("a996 3 pol"),
+    stories_numbered("a002 a996 a998 a003 b9980 b0000 b0001 c979 c001"),
+  ]
+
+  expect_missing("", feed, 1, """
+    a997 (round 1): not seen
+    a999 (round 1): not seen
+    a001 (round 2): not seen
+    b9981-b9999 (round 1): not seen
+
+    """)
+}
+
+test "--missing places the numbers at the edge of each rule" with scenarios {
+  feed = [stories_numbered("a121 a020 b120 b020 c122 c021 d300 d001 d200 d199")]
+  expect_missing("", feed, 1, """
+    a001-a019 (round 2): not seen
+    b021-b119 (round 1): not seen
+    c022-c121 (round 1): not seen
+    d201-d299 (round 1): not seen
+    d002-d198 (round 2): not seen
+
+    """)
+}
+
+test "--missing exits with 1 for a fragment that has no number, but not for filler" with scenarios {
+  intact = stories_numbered("a001 a002")
+  (rest, exit_code) = each((fragment("a003 3 pol").replace("<", ""), u8(1)), ("\r\n", u8(0)))
+  expect_missing("--json", [intact, rest], exit_code, "")
+}
+
+test "--missing lists nothing for an empty feed" with scenarios { expect_missing("", [], 0, "") }
+
+test "--missing with --damaged is a wrong option" with scenarios {
+  with_tool(() => {
+    refused = run_command("--missing --damaged", input: encoded(fragment("a001 3 pol")))
+    expect refused.exit_code == 2 and refused.stdout == ""
+    expect refused.stderr.contains("--missing and --damaged can't be used together")
   })
 }
