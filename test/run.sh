@@ -45,6 +45,9 @@ for file in feed long; do
   fi
 done
 
+printf '\001byn0180 2 pol 2' | expect_exit 3 without_output "$PROGRAM" --missing
+expect_text err 'the output is incomplete'
+
 # Losing the reports on standard error changes neither the stories nor the exit code.
 without_errors() { "$@" 2>&-; }
 
