@@ -10,6 +10,20 @@ pub data Arrival { label: Label, is_story: Bool, offset: Size }
 pub fn of_piece(stream: [u8], piece: Piece) -> (Series, Arrival)? {
   from stream
   require piece.span.end <= stream.size
+  proved require if piece.content is :story(_) { stories.opens_with_header(piece.span.of(stream)) }
+
+  spec own = stream[piece.span.start..piece.span.end]
+  claim (result is not none) == match piece.content {
+    :story(_) => true
+    :damaged(_) => own.first() == soh and header.is_shaped_like_header(own[1..], 0)
+    :filler => false
+  }
+
+  claim if result is some((series, arrival)) {
+    header.opens_with_label(stories.without_soh(own), series, arrival.label)
+      and arrival.is_story == (piece.content is :story(_))
+      and arrival.offset == piece.span.start
+  }
 
   bytes = piece.span.of(stream)
   opening = match piece.content {

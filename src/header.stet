@@ -80,6 +80,9 @@ pub fn opening(bytes: [u8]) -> Text? { wire.decode(bytes[..(try field_ends(bytes
 
 // Reads the series and the label that these bytes open with, even if the rest is damaged.
 pub fn identify(bytes: [u8]) -> (Series, Label)? {
+  claim (result is not none) == is_shaped_like_header(bytes, 0)
+  claim if result is some((series, label)) { opens_with_label(bytes, series, label) }
+
   ends = try field_ends(bytes, 0)
   series = Series { source: bytes[..ends.source], digits: ends.number - ends.source }
   label = Label {
@@ -89,6 +92,24 @@ pub fn identify(bytes: [u8]) -> (Series, Label)? {
   }
 
   (series, label)
+}
+
+// The bytes begin with this source and number, and then this priority and category, each between
+// spaces.
+pub spec fn opens_with_label(bytes: [u8], series: Series, label: Label) -> Bool {
+  number = series.source.size
+  priority = number + series.digits + 1
+  category = priority + 2
+  are_letters(bytes, 0, series.source.size)
+    and appears_at(bytes, series.source, 0)
+    and are_digits(bytes, number, series.digits)
+    and label.number == value_of_digits(bytes[number..priority - 1], 10)
+    and is_space(bytes, priority - 1)
+    and is_space(bytes, priority + 1)
+    and bytes[priority] == '0' + Int(label.priority)
+    and are_letters(bytes, category, label.category.size)
+    and appears_at(bytes, label.category, category)
+    and is_space(bytes, category + label.category.size)
 }
 
 // What every header begins with: a source of 1 to 3 letters, a number of 3 or 4 digits, and then,

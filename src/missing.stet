@@ -15,6 +15,7 @@ pub fn Tally.new() -> Tally { Tally { by_series: Map(), has_unnumbered_fragment:
 pub fn Tally.add(edit self, stream: [u8], piece: Piece) {
   from stream
   require piece.span.end <= stream.size
+  proved require if piece.content is :story(_) { stories.opens_with_header(piece.span.of(stream)) }
 
   if arrivals.of_piece(stream, piece) is some((series, arrival)) {
     rounds.add(edit @by_series.get_or_insert(series, []), arrival)

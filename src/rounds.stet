@@ -24,7 +24,7 @@ pub fn add(edit rounds: List<Round>, take arrival: Arrival) {
 }
 
 // Returns the index of this number's round, which is `rounds.size` if it begins a new one.
-fn place(rounds: [Round], number: Int) -> Size {
+fn place(rounds: [Round], number: Size) -> Size {
   newest = rounds.last() else return 0
   if number <= max_restart and newest.highest - number > max_drift { return rounds.size }
 

@@ -133,6 +133,9 @@ fn piece_at(stream: [u8], start: Size) -> Piece {
     stream.get(result.span.end) == soh or is_stamp_at_most(story.trailer.of(stream))
   }
 
+  // A story begins with a standard header, so it has a message number.
+  claim if result.content is :story(_) { opens_with_header(result.span.of(stream)) }
+
   // A story's fields are those in the bytes before its own STX.
   claim if result.content is :story(story) {
     own = stream[(if stream[start] == soh { start + 1 } else { start })..story.text.start - 1]
@@ -147,6 +150,14 @@ fn piece_at(stream: [u8], start: Size) -> Piece {
 
   story = read_story(stream, span) catch damage { return Piece { span, content: :damaged(damage) } }
   Piece { span, content: :story(story) }
+}
+
+pub spec fn opens_with_header(bytes: [u8]) -> Bool {
+  header.is_shaped_like_header(without_soh(bytes), 0)
+}
+
+pub spec fn without_soh(bytes: [u8]) -> [u8] {
+  if bytes.first() == soh { bytes[1..] } else { bytes }
 }
 
 // These bytes follow an STX, and have no framing character and no header among them.
