@@ -21,6 +21,7 @@ pub fn of_piece(stream: [u8], piece: Piece) -> (Series, Arrival)? {
 
   claim if result is some((series, arrival)) {
     header.opens_with_label(stories.without_soh(own), series, arrival.label)
+      and header.fits(arrival.label.number, series.digits)
       and arrival.is_story == (piece.content is :story(_))
       and arrival.offset == piece.span.start
   }

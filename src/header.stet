@@ -22,6 +22,10 @@ pub data Header {
 pub type Number = u16 where it <= 9999
 pub type Digits = Int where 3 <= it <= 4
 
+pub spec fn fits(number: Int, digits: Int) -> Bool {
+  number <= if digits == 3 { 999 } else { 9999 }
+}
+
 // Message numbers are only comparable if they have the same source and the same count of digits.
 pub data Series { source: [u8], digits: Digits }
 
@@ -82,6 +86,7 @@ pub fn opening(bytes: [u8]) -> Text? { wire.decode(bytes[..(try field_ends(bytes
 pub fn identify(bytes: [u8]) -> (Series, Label)? {
   claim (result is not none) == is_shaped_like_header(bytes, 0)
   claim if result is some((series, label)) { opens_with_label(bytes, series, label) }
+  claim if result is some((series, label)) { fits(label.number, series.digits) }
 
   ends = try field_ends(bytes, 0)
   series = Series { source: bytes[..ends.source], digits: ends.number - ends.source }

@@ -9,6 +9,9 @@ pub type Tally {
   by_series: Map<Series, List<Round>>,  // in the order that they first appear
   pub readonly has_unnumbered_fragment: Bool,
 }
+  claim every series, all_rounds in @by_series {
+    every round in all_rounds { header.fits(round.highest, series.digits) }
+  }
 
 pub fn Tally.new() -> Tally { Tally { by_series: Map(), has_unnumbered_fragment: false } }
 

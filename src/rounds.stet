@@ -7,6 +7,8 @@ const max_restart = 20  // A new round begins with at most this number.
 const max_drift = 100   // A number this close to a round's highest may be in that round.
 
 pub type Round { pub readonly arrivals: List<Arrival>, pub readonly highest: Number }
+  claim every arrival in @arrivals { arrival.label.number <= @highest }
+  claim any arrival in @arrivals { arrival.label.number == @highest }
 
 fn Round.new(take first: Arrival) -> Round {
   Round { highest: first.label.number, arrivals: [first] }
@@ -19,8 +21,30 @@ fn Round.add(edit self, take arrival: Arrival) {
 
 // Adds the next arrival in a series to that series' rounds, which are in the order that they began.
 pub fn add(edit rounds: List<Round>, take arrival: Arrival) {
+  // It goes at the end of the round that the rules give, and the other rounds are left alone.
+  spec own = round_by_rules(old rounds, (old arrival).label.number)
+  claim rounds.size == max((old rounds).size, own + 1)
+  claim every index, round in rounds {
+    before = if index < (old rounds).size { (old rounds)[index].arrivals } else { [] }
+    round.arrivals == if index == own { before + [old arrival] } else { before }
+  }
+
   index = place(rounds, arrival.label.number)
   if index == rounds.size { rounds.push(Round(arrival)) } else { rounds[index].add(arrival) }
+}
+
+// The three rules in README.md.
+spec fn round_by_rules(rounds: [Round], number: Int) -> Int {
+  newest = rounds.size - 1
+  if rounds.is_empty() or (number <= 20 and number < rounds[newest].highest - 100) {
+    newest + 1
+  } else if newest > 0
+      and number > rounds[newest].highest + 100
+      and rounds[newest - 1].highest - 100 <= number <= rounds[newest - 1].highest + 100 {
+    newest - 1
+  } else {
+    newest
+  }
 }
 
 // Returns the index of this number's round, which is `rounds.size` if it begins a new one.
@@ -37,6 +61,10 @@ fn place(rounds: [Round], number: Size) -> Size {
 // Returns the first and the last number that the agency must have sent in this round.
 pub fn covered(rounds: [Round], index: Size, digits: Digits) -> (Number, Number) {
   require index < rounds.size
+  proved require header.fits(rounds[index].highest, digits)
+  claim every number: Int {
+    (result.0 <= number <= result.1) == covers(rounds, index, digits, number)
+  }
 
   round = rounds[index]
   var lowest = round.highest
@@ -45,4 +73,17 @@ pub fn covered(rounds: [Round], index: Size, digits: Digits) -> (Number, Number)
   (nearly_full, full): (Number, Number) = if digits == 3 { (980, 999) } else { (9980, 9999) }
   has_run_out = index < rounds.size - 1 and round.highest >= nearly_full
   (if index > 0 { min(lowest, 1) } else { lowest }, if has_run_out { full } else { round.highest })
+}
+
+pub spec fn covers(rounds: [Round], index: Int, digits: Int, number: Int) -> Bool {
+  require 0 <= index < rounds.size
+
+  own = rounds[index].arrivals
+  (nearly_full, full) = if digits == 3 { (980, 999) } else { (9980, 9999) }
+  reaches_down = index > 0 and number >= 1
+  reaches_up = index < rounds.size - 1
+    and number <= full
+    and any arrival in own { arrival.label.number >= nearly_full }
+  (reaches_down or any arrival in own { arrival.label.number <= number })
+    and (reaches_up or any arrival in own { arrival.label.number >= number })
 }
