@@ -1,6 +1,6 @@
 // Keeps the message numbers in a feed, to list the messages to ask the agency for again.
 import ./arrivals
-import ./header { Series }
+import ./header { Digits, Series }
 import ./losses { Loss }
 import ./rounds { Round }
 import ./stories { Piece }
@@ -30,9 +30,38 @@ pub fn Tally.add(edit self, stream: [u8], piece: Piece) {
 // Passes on each loss with its series and its round, counted from 1, in the list's order.
 pub fn Tally.each_loss<E>(self, handle: fn(Series, Int, Loss) fails E) {
   for series, all_rounds in @by_series {
-    for index, round in all_rounds {
-      (first, last) = rounds.covered(all_rounds, index, series.digits)
-      for loss in losses.find(round.arrivals, first, last) { handle(series, index + 1, loss) }
+    for index in 0..all_rounds.size {
+      for loss in round_losses(all_rounds, index, series.digits) { handle(series, index + 1, loss) }
     }
   }
+}
+
+fn round_losses(all_rounds: [Round], index: Size, digits: Digits) -> List<Loss> {
+  require index < all_rounds.size
+  proved require header.fits(all_rounds[index].highest, digits)
+
+  // Each lost number that the round covers is listed exactly once, and nothing else is.
+  spec own = all_rounds[index].arrivals
+  claim every number: Int {
+    losses.lists(result, number)
+      == (rounds.covers(all_rounds, index, digits, number) and losses.is_lost(own, number))
+  }
+
+  claim losses.are_in_order(result)
+  claim every loss in result { losses.describes(own, loss) }
+
+  // However far the round reaches, an editor hears of a message that came only as fragments, and
+  // is never sent after one that came only as stories, or after a number that has too many digits.
+  claim every arrival in own {
+    copies = own.filter(other => other.label.number == arrival.label.number)
+    (if copies.all(other => not other.is_story) { losses.lists(result, arrival.label.number) })
+      and (if copies.all(other => other.is_story) {
+        not losses.lists(result, arrival.label.number)
+      })
+  }
+
+  claim every loss in result { header.fits(loss.last, digits) }
+
+  (first, last) = rounds.covered(all_rounds, index, digits)
+  losses.find(all_rounds[index].arrivals, first, last)
 }
