@@ -20,12 +20,27 @@ pub fn Tally.add(edit self, stream: [u8], piece: Piece) {
   require piece.span.end <= stream.size
   proved require if piece.content is :story(_) { stories.opens_with_header(piece.span.of(stream)) }
 
+  // A piece with a number goes to its own series, and to no other.
+  spec found = arrivals.of_piece(stream, piece)
+  claim every series: Series {
+    (before, after) = ((old self).rounds_of(series), @rounds_of(series))
+    match found {
+      some((own, arrival)) if own == series => rounds.is_added(before, after, arrival)
+      else => after == before
+    }
+  }
+
+  claim @has_unnumbered_fragment
+    == (old @has_unnumbered_fragment or (piece.content is :damaged(_) and found is none))
+
   if arrivals.of_piece(stream, piece) is some((series, arrival)) {
     rounds.add(edit @by_series.get_or_insert(series, []), arrival)
   } else if piece.content is :damaged(_) {
     @has_unnumbered_fragment = true
   }
 }
+
+spec fn Tally.rounds_of(self, series: Series) -> [Round] { @by_series.get(series) else [] }
 
 // Passes on each loss with its series and its round, counted from 1, in the list's order.
 pub fn Tally.each_loss<E>(self, handle: fn(Series, Int, Loss) fails E) {

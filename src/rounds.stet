@@ -21,16 +21,19 @@ fn Round.add(edit self, take arrival: Arrival) {
 
 // Adds the next arrival in a series to that series' rounds, which are in the order that they began.
 pub fn add(edit rounds: List<Round>, take arrival: Arrival) {
-  // It goes at the end of the round that the rules give, and the other rounds are left alone.
-  spec own = round_by_rules(old rounds, (old arrival).label.number)
-  claim rounds.size == max((old rounds).size, own + 1)
-  claim every index, round in rounds {
-    before = if index < (old rounds).size { (old rounds)[index].arrivals } else { [] }
-    round.arrivals == if index == own { before + [old arrival] } else { before }
-  }
+  claim is_added(old rounds, rounds, old arrival)
 
   index = place(rounds, arrival.label.number)
   if index == rounds.size { rounds.push(Round(arrival)) } else { rounds[index].add(arrival) }
+}
+
+// The arrival is at the end of the round that the rules give, and the other rounds are left alone.
+pub spec fn is_added(before: [Round], after: [Round], arrival: Arrival) -> Bool {
+  own = round_by_rules(before, arrival.label.number)
+  after.size == max(before.size, own + 1) and every index, round in after {
+    earlier = if index < before.size { before[index].arrivals } else { [] }
+    round.arrivals == if index == own { earlier + [arrival] } else { earlier }
+  }
 }
 
 // The three rules in README.md.
