@@ -2,13 +2,13 @@
 
 Splits a captured IPTC 7901 news feed into stories, each with its priority, category and keywords.
 Where the line dropped control characters, it recovers the stories that it can be sure of, and sets
-the rest aside with their positions.
+the rest aside with their positions. It can also list the messages to ask the agency for again.
 
 ## Running it
 
 Build it with `stet release -o out/wiresplit`.
 
-    out/wiresplit [--json] [--damaged] [FILE]
+    out/wiresplit [--json] [--damaged | --missing] [FILE]
 
 It reads standard input if FILE is missing or `-`, and holds the whole feed in memory. Here the
 first story was cut off, and the second lost its ETX:
@@ -31,14 +31,17 @@ Stories go to standard output, and a line about each fragment goes to standard e
 bytes from 0. `Lost` names the control characters that a story was recovered without.
 
 - `--damaged` writes the fragments in place of the stories, so that you can read them.
+- `--missing` writes the messages to ask for again in place of the stories (see below). It can't be
+  used with `--damaged`.
 - `--json` writes one object on each line. A story has `offset`, `length`, `source`, `number`,
   `priority`, `category`, `keywords`, `word_count`, `information`, `trailer`, `lost` and `text`. A
   fragment has `offset`, `length`, `damage` and `content`.
 
 It exits with 0 if nothing was set aside, 1 if something was, 2 for a wrong option or a feed that
 can't be read, and 3 if standard output couldn't be written. If its reader goes away, as with
-`| head`, it ends quietly with 141. If standard error can't be written, the code is still 1, and
-`--damaged` gives the positions that were lost.
+`| head`, it ends quietly with 141. If standard error can't be written, the code is the same, and
+`--damaged` gives the positions that were lost. With `--missing`, 1 means that something is listed or
+that a fragment has no number, so a feed whose fragments were all replaced exits with 0.
 
 ## What it reads
 
@@ -110,6 +113,70 @@ And these aren't noticed:
 - Keywords of 1 to 3 digits are read as part of the word count if they ran into it, and a teleprinter's
   CR CR LF follows.
 
+## What to ask for again
+
+`--missing` writes a list like this, or nothing if it's empty. Every fragment is still reported on
+standard error, even one that was replaced.
+
+    byn0179-byn0181 (round 1): not seen
+    byn0182 (round 1): damaged, priority 1, pol, offset 412
+    byn0002 (round 2): not seen
+
+With `--json`, a line has `source`, `round`, `first`, `last` and `status`, which is `not_seen` or
+`damaged`. A damaged one also has `priority`, `category` and `offset`.
+
+Every story has a number. A fragment has one just if it begins with SOH and the shape of a standard
+header, with any digit as its priority. Numbers with the same source, in the same case, and the same
+count of digits form a *series*.
+
+Agencies start counting again at midnight or when the digits run out, so a series has *rounds*. Its
+first number begins round 1. Each later one is compared with the highest so far in the newest round:
+
+1. If it's 20 or less, and more than 100 below that highest, it begins a new round.
+2. If it's more than 100 above that highest, and at most 100 either side of the highest so far in the
+   round before, it belongs to the round before.
+3. Otherwise it belongs to the newest round.
+
+A round *covers* its lowest number through its highest. Every round but the first also reaches down
+to 1. Every round but the last also reaches up to 999 if its highest is 980 or more, or with four
+digits, to 9999 from 9980.
+
+A fragment is *replaced* if its round has a story with the same number, priority and category, in the
+same case, before or after it. A covered number is **damaged** if it has a fragment that isn't
+replaced, and the line describes the first of those. It's **not seen** if it has no story and no
+fragment, and consecutive ones share a line. The list is in order of series, as they first appear,
+then of round, and then of number.
+
+### Where the list is wrong
+
+The numbers can't always settle what was sent. The list misses a loss in these cases:
+
+- It's before the first round's lowest number, after the last round's highest, or after the highest of
+  a round that stopped short of 980 (or 9980), as most do at midnight. Or it's a round's number 0, or
+  in a series or a round of which nothing arrived. A fragment with no number there still makes the
+  exit code 1.
+- A restart isn't noticed, because all that arrives after it is above 20, or at most 100 below the
+  highest, as with an agency that sends up to 101 messages a day. Two days then share a round, and
+  one's story hides the other's loss, or replaces its fragment.
+- A dropout soon after a restart ends near the highest of the round before, as in 300, 001, 250.
+  Rule 2 takes 250 and what follows for resends, so 002 to 249 aren't listed, nor is a later loss
+  whose number arrived the day before.
+- A resend from an earlier round doesn't meet rule 2, and so stands in for the newest round's message
+  with that number.
+- Another message has the lost one's number, since the agency used it twice or a digit was garbled.
+
+And it asks for too much in these:
+
+- A late resend of a number up to 20 begins a false round, as in 300, 005, 301. That asks for 001 to
+  004, and the fragment that 005 was sent to replace stays listed.
+- A resend from an earlier round doesn't meet rule 2, as in 300, 001, 150. That asks for 002 to 149,
+  which may not have been sent yet, and its own round still lacks it.
+- A resend from before the capture began, or a garbled digit, stretches a round to reach it.
+- An agency restarts at midnight from 980 or more (or 9980), restarts above 1, skips numbers, or
+  sends this feed only some of them.
+- A resend has another priority or category than its fragment, or the fragment's were garbled.
+- A story has a wrong source (see Limits), or lost a digit, so its own series lacks it.
+
 ## What's proved, and what's tested
 
 Proved, for every feed:
@@ -138,11 +205,19 @@ Proved, for every feed:
   fields, trailer and text, or all of a fragment. An entry in the listing has every character of each
   header field and the trailer, and every one of a text or a fragment but its spaces and line breaks.
   There, printable ASCII is proved to stay as it is, and any other character to keep its place.
+- **Numbers and rounds.** Every story has a number, and a fragment has one just as described above.
+  The source, number, priority and category are those that the piece opens with. Adding a piece puts
+  it in its own series, in the round that the three rules give, and changes no other round.
+- **No loss is hidden, and nothing else is listed.** A round's list has a number just if the round
+  covers it, and has no story with it or has a fragment with it that isn't replaced. The list ascends,
+  and has no number twice. A damaged number has its first such fragment, and a run that wasn't seen
+  has no story or fragment in it, and is as long as it can be.
 - **No crash.** The command never panics, from reading its options to writing its output, though it
   can run out of memory. Finding each piece and formatting its entry always end.
 
 The first five stop at the pieces that the splitter returns, and the sixth at the entry that's made
-from one piece. Only tested:
+from one piece. The next two are about adding one piece, and about one round's list before it's
+formatted. Only tested:
 
 - That the command writes each entry out, in order and in full, and reports each fragment on standard
   error, that nothing in a feed can pose as an entry, and the exit codes.
@@ -150,6 +225,8 @@ from one piece. Only tested:
   in either output.
 - That the damaged stories in the table are recovered, that one that lost its ETX has all its text,
   and that EOT or SOH has to follow its stamp.
+- That `--missing` adds every piece and writes every round's list, the order of the series and rounds,
+  and the list's lines in either output.
 - That messages with agency variations are set aside.
 - That awkward feeds don't make the command slow.
 
@@ -158,3 +235,8 @@ nine agency variations, and prose that has a stamp or a header's shape. They try
 two neighboring stories to lose their framing and header line breaks, and end a capture at each byte
 of a message. They run the built command on a noisy feed of 20,000 stories, and on a story and a
 fragment whose information, keywords and text are each over 2 MB.
+
+They also compare `--missing` with a slow model, and run it on a week's noisy feed and on captures of
+about 100 MB with a million rounds, with 280,000 series, and with over a million fragments of one
+number. Each of those takes seconds. The slowest capture that was tried by hand, 9 million fragments
+of 11 bytes, took 25 seconds, mostly to report them. None took more than about 650 MB of memory.

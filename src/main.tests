@@ -319,6 +319,16 @@ test "--missing places the numbers at the edge of each rule" with scenarios {
     """)
 }
 
+test "--missing keeps to its rules where README.md says that they mislead" with scenarios {
+  feed = [stories_numbered("a300 a001 a250 b300 b005 b301 c300 c001 c150")]
+  expect_missing("", feed, 1, """
+    a251-a299 (round 1): not seen
+    b001-b004 (round 2): not seen
+    c002-c149 (round 2): not seen
+
+    """)
+}
+
 test "--missing exits with 1 for a fragment that has no number, but not for filler" with scenarios {
   intact = stories_numbered("a001 a002")
   (rest, exit_code) = each((fragment("a003 3 pol").replace("<", ""), u8(1)), ("\r\n", u8(0)))
