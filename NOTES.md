@@ -2,7 +2,11 @@
 
 ## Open questions
 
-None.
+- Should anything at all after `ZCZC` be passed over as routing? A message that lost its SOH lies in
+  the gap after its `ZCZC`, so it would vanish with no report, against rule 4. So a gap is split and
+  judged as any other if it has a sign of a message: STX, ETX, EOT, or the shape of a standard or an
+  agency's header. The cost is a false report for routing that has such a shape by chance, as in
+  `ZCZC WLA123 p bonn 12`. A time stamp isn't taken for a sign, since a carrier may date its routing.
 
 ## Rules that must always hold
 
@@ -13,16 +17,21 @@ None.
 3. A story that's written out has all of its text, and its own priority, category and keywords.
    If that's uncertain, it's set aside.
 4. Nothing vanishes. Every byte is in one story, in one damaged fragment whose position is
-   reported, or in the idle filler between messages.
+   reported, or in the idle filler or a carrier's signals between messages. A message is never taken
+   for a carrier's routing, apart from the remains that README.md gives under Limits.
 5. No feed crashes or hangs the command, and nothing in a feed can pose as the command's own output.
 6. Whatever is written, story or fragment, is written in full.
 7. `--missing` hides no loss. A number that a round covers is listed exactly once for that round if
    the round has no story with it, or has a fragment with it that isn't replaced.
 8. `--missing` lists nothing else.
+9. Intact messages with a carrier's signals between them give no report, and exit with 0 unless
+   `--missing` lists a number, so long as the routing has no sign of a message.
 
 ## Other rules
 
-- Filler is NUL, SYN, DEL, space, tab, CR and LF. Anything else between messages is a fragment.
+- Filler is NUL, SYN, DEL, space, tab, CR and LF. Anything else between messages is a fragment,
+  unless it's a carrier's signals: `NNNN`, or `ZCZC` and its routing, or both in that order, which
+  with any filler take up all of a gap.
 - A header's line may end with CR, LF or both. If the first line lost both, the story is set aside.
 - Two CRs with no keywords after them may end the first line and a blank one, or be a teleprinter's
   CR CR LF after keywords that ran into the first line. The story is set aside if it has optional
