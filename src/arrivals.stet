@@ -16,7 +16,7 @@ pub fn of_piece(stream: [u8], piece: Piece) -> (Series, Arrival)? {
   claim (result is not none) == match piece.content {
     :story(_) => true
     :damaged(_) => own.first() == soh and header.is_shaped_like_header(own[1..], 0)
-    :filler => false
+    :filler | :signals => false
   }
 
   claim if result is some((series, arrival)) {
@@ -30,7 +30,7 @@ pub fn of_piece(stream: [u8], piece: Piece) -> (Series, Arrival)? {
   opening = match piece.content {
     :story(_) => bytes.strip_prefix([soh]) else bytes
     :damaged(_) => try bytes.strip_prefix([soh])
-    :filler => return none
+    :filler | :signals => return none
   }
 
   (series, label) = try header.identify(opening)

@@ -37,7 +37,7 @@ fn entry(stream: [u8], piece: stories.Piece, options: Options) -> Text? {
     :damaged(_) if not options.damaged => none
     :damaged(damage) if options.json => json_lines.fragment_entry(stream, piece.span, damage)
     :damaged(damage) => listing.fragment_entry(stream, piece.span, damage)
-    :filler => none
+    :filler | :signals => none
   }
 }
 

@@ -3,6 +3,7 @@ part intact
 
 import ./boundaries
 import ./header { Header }
+import ./signals
 import ./stamp
 import ./variations
 import ./wire { soh, stx, etx, eot }
@@ -46,7 +47,7 @@ pub table Damage  | explanation: Str {
   run_on          | "it may run on into another story"
 }
 
-pub type Content = story(Story) | damaged(Damage) | filler
+pub type Content = story(Story) | damaged(Damage) | filler | signals
 pub data Piece { span: Span, content: Content }
 
 // Goes through a stream's pieces in order.
@@ -83,7 +84,7 @@ fn piece_at(stream: [u8], start: Size) -> Piece {
   require start < stream.size
   claim start == result.span.start < result.span.end <= stream.size
 
-  // Only filler is passed over in silence.
+  // Only idle bytes are passed over as filler.
   claim if result.content is :filler {
     every at in start..result.span.end {
       stream[at] is 0x00 | 0x16 | 0x7f | ' ' | '\t' | '\r' | '\n'
@@ -147,6 +148,7 @@ fn piece_at(stream: [u8], start: Size) -> Piece {
 
   span = Span { start, end: boundaries.piece_end(stream, start) }
   if wire.is_filler(span.of(stream)) { return Piece { span, content: :filler } }
+  if signals.fill_gap(stream, span.start, span.end) { return Piece { span, content: :signals } }
 
   story = read_story(stream, span) catch damage { return Piece { span, content: :damaged(damage) } }
   Piece { span, content: :story(story) }

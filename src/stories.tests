@@ -8,6 +8,7 @@ fn outcome(feed: Str) -> List<Text> {
       "{story.header.keywords}: {feed[story.text.start..story.text.end].trim()}{lost}"
     }
     :damaged(damage) => "{damage.name}"
+    :signals => "signals"
     :filler => none
   })
 }
@@ -210,4 +211,66 @@ test "the damage that README.md says goes unnoticed is read as it says" {
 test "a header with no SOH is uncertain after noise, or where its source runs into other letters" {
   expect outcome("{budget}?{storm[1..]}") == ["Bonn: It passed.", "no_header", "uncertain_start"]
   expect outcome("{budget.replace(">", " NNNN")}{storm[1..]}") == ["run_on", "uncertain_start"]
+}
+
+test "a carrier's signals are passed over in any gap, with any filler" {
+  idle = each("", "\r\n", "\u{16}\u{0}\u{7f}\t ")
+  gap = idle + each("NNNN", "ZCZC", "ZCZC WLA123", "NNNN{idle}ZCZC", "NNNN{idle}ZCZCWLA123") + idle
+  expect outcome("{gap}{budget}{gap}{storm}{gap}")
+    == ["signals", "Bonn: It passed.", "signals", "Storm: It blew.", "signals"]
+  expect outcome(gap) == ["signals"]
+}
+
+test "routing needs no form" {
+  routing = each(
+    "0457 pp bonn/zürich",
+    "WLA123\r\n071045 GMT jan 91\r\nvia relay two",
+    "WLA123\r\nNNNN\r\nZCZC WLA124",
+    "\u{7}\u{1b}?",
+    "re byn0178",
+  )
+  expect outcome("ZCZC {routing}\r\n{storm}") == ["signals", "Storm: It blew."]
+}
+
+test "any other gap is set aside" {
+  gap = each(
+    "nnnn",
+    "NNN",
+    "NNNNN",
+    "NNNN NNNN",
+    "NN NN",
+    "NNNN.",
+    "zczc",
+    "ZCZ WLA1",
+    "?ZCZC",
+    "NNNNNZCZC",
+    "NNNN NNNN ZCZC",
+    "NNNN QRM ZCZC",
+    "NNNN>",
+  )
+  expect outcome("{budget}{gap}{storm}") == ["Bonn: It passed.", "no_header", "Storm: It blew."]
+}
+
+test "a message that lost its SOH isn't taken for routing" {
+  (before, after) = ("{budget}NNNN ZCZC WLA2\r\n", "NNNN ZCZC WLA3\r\n{storm}")
+  expect outcome("{before}a002 1 i 1\r\nA\r\n[One.]>{after}")
+    == ["Bonn: It passed.", "no_header", "uncertain_start", "signals", "Storm: It blew."]
+  expect outcome("{before}a002 1 i 1\r\nA\r\nOne.{after}")
+    == ["Bonn: It passed.", "no_header", "uncertain_start", "Storm: It blew."]
+
+  remains = each("a002 u pol 4\r\nA\r\nOne.", "????\r\nA\r\n[One.", "ne.]071045 jan 91")
+  expect outcome("{before}{remains}{after}") == ["Bonn: It passed.", "no_header", "Storm: It blew."]
+  expect outcome("{before}jan 91>{storm}") == ["Bonn: It passed.", "no_header", "Storm: It blew."]
+}
+
+test "a story that's recovered without its SOH isn't taken for routing" {
+  expect outcome("ZCZC WLA1{each(">", "]", "]071045 jan 91")}{storm[1..]}")
+    == ["no_header", "Storm: It blew. -SOH"]
+}
+
+test "the gaps that README.md says are misjudged are read as it says" {
+  expect outcome("ZCZC WLA123 p bonn 12\r\n{storm}") == ["no_header", "Storm: It blew."]
+  expect outcome("ZCZC WLA1\r\n????\r\nA\r\nOne.071045 jan 91\r\nNNNN\r\nZCZC WLA2\r\n{storm}")
+    == ["signals", "Storm: It blew."]
+  expect outcome("{budget}ZCZC WLA2\r\na002 1 i") == ["Bonn: It passed.", "signals"]
 }
