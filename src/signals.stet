@@ -1,7 +1,7 @@
 // The signals that a telex carrier puts between messages: NNNN after one, and ZCZC and some routing
 // before the next.
 import ./variations
-import ./wire { soh, stx, etx, eot, filler }
+import ./wire { soh, eot, filler }
 
 const framing = ascii_set_where(byte => byte is wire.soh | wire.stx | wire.etx | wire.eot)
 
