@@ -55,7 +55,17 @@ table Variation   | has_loose_shape: Bool {
   missing_line    | false
 }
 
+// What a carrier puts around a message.
+table Carrier | before: Str                   | after: Str {
+  direct      | ""                            | ""
+  usual       | "ZCZC WLA123\r\n"             | "\r\nNNNN\r\n"
+  unspaced    | "ZCZC"                        | "NNNN"
+  relayed     | "ZCZC 0457 pp bonn\r\nvia hh" | ""
+  closing     | ""                            | " NNNN"
+}
+
 data Message {
+  carrier: Carrier,
   variation: Variation?,
   source: Source,
   body: Body,
@@ -141,6 +151,7 @@ fn Line.send(edit self, message: Message) {
     keywords: if message.has_keywords { "Story {index}" } else { "" },
   }
 
+  @stream.extend(message.carrier.before)
   start = @stream.size
   _ = @carry("<")
   fields = @carry(fields_of(header, message.variation))
@@ -162,6 +173,7 @@ fn Line.send(edit self, message: Message) {
   has_loose_shape = message.variation?.has_loose_shape else false
   has_stamp_that_counts = message.trailer.has_stamp and not ends_between_words(text)
   @arrivals.push(Arrival { start, end, header, text, fate, has_loose_shape, has_stamp_that_counts })
+  @stream.extend(message.carrier.after)
   if message.has_idle_after { _ = @carry("\r\n\u{16}") }
 }
 
@@ -187,10 +199,24 @@ fn Line.is_hidden_in_text_before(self, index: Int) -> Bool {
     and not @stream[next.start..next.end].any(byte => byte is 1 | 2)
 }
 
+// No byte of a message is passed over, and a whole gap is only reported if it has some of one.
+fn check_gaps(line: Line, pieces: [Piece]) {
+  for piece in pieces {
+    (start, end) = (piece.span.start, piece.span.end)
+    has_message = line.arrivals.any(sent => sent.start < end and start < sent.end)
+    if piece.content is :signals { expect not has_message }
+    if piece.content is :damaged(_) and not has_message {
+      expect (start > 0 and line.stream[start - 1] != 4)
+        or (end < line.stream.size and line.stream[end] != 1)
+    }
+  }
+}
+
 // Returns how many stories came through.
 fn check_rules(line: Line) -> Int {
   pieces = stories.split(line.stream).list()
   expect_tiling(line.stream, pieces)
+  check_gaps(line, pieces)
 
   var delivered = List<Int>()
   for piece in pieces {
@@ -241,6 +267,7 @@ type DropRate = Int where 0 <= it <= 8
 
 fn plain_message(body: Body, trailer: Trailer) -> Message {
   Message {
+    carrier: :direct,
     variation: none,
     source: :usual,
     body,
@@ -267,6 +294,17 @@ test "every combination of losses from two neighbors keeps the rules" {
   trailer = each(Trailer.zoned, Trailer.missing)
   message = Message { ..plain_message(:ends_in_word, trailer), has_keywords: each(true, false) }
   for lost in 0..(1 << 16) { _ = check_rules(three_messages(message, lost)) }
+}
+
+test "whatever framing is lost after a carrier's signals, the message doesn't vanish" {
+  message = Message {
+    ..plain_message(each(Body.empty, Body.ends_in_word), each(Trailer.zoned, Trailer.missing)),
+    carrier: each(Carrier.all),
+    variation: each([none] + Variation.all.map(variation => some(variation))),
+  }
+
+  // These are the second message's control characters.
+  for lost in 0..(1 << 8) { _ = check_rules(three_messages(message, lost)) }
 }
 
 test "wherever the capture ends, a story has nothing of the message that was cut off" {
@@ -323,6 +361,8 @@ table Scrap  | text: Str {
   digit      | "7"
   space      | " "
   stamp      | "071045 GMT jan 91"
+  zczc       | "ZCZC"
+  nnnn       | "NNNN"
 }
 
 test "an intact story comes through from among any wreckage" (
