@@ -8,6 +8,7 @@ const framing = ascii_set_where(byte => byte is wire.soh | wire.stx | wire.etx |
 // Whether start..end is a whole gap between messages, with nothing in it but signals and filler.
 pub fn fill_gap(stream: [u8], start: Size, end: Size) -> Bool {
   require start <= end <= stream.size
+  claim result == is_carrier_gap(stream, start, end)
 
   (start == 0 or stream[start - 1] == eot)
     and (end == stream.size or stream[end] == soh)
@@ -17,6 +18,8 @@ pub fn fill_gap(stream: [u8], start: Size, end: Size) -> Bool {
 
 // Routing has no form of its own, so anything may follow ZCZC.
 fn are_signals(gap: [u8]) -> Bool {
+  claim result == has_signal_form(gap)
+
   first = gap.skip(0, filler)
   if not gap[first..].starts_with("NNNN") { return gap[first..].starts_with("ZCZC") }
 
@@ -27,4 +30,33 @@ fn are_signals(gap: [u8]) -> Bool {
 // A message that lost its SOH lies in the gap before it, and mustn't vanish as routing.
 fn has_sign_of_message(gap: [u8]) -> Bool {
   gap.find_in(framing) is not none or variations.has_header(gap)
+}
+
+// A gap that's passed over, as README.md describes it, in words that owe nothing to the code above.
+pub spec fn is_carrier_gap(stream: [u8], start: Int, end: Int) -> Bool {
+  0 <= start < end <= stream.size
+    and (start == 0 or stream[start - 1] == 0x04)
+    and (end == stream.size or stream[end] == 0x01)
+    and has_signal_form(stream[start..end])
+    and (every at in start..end { stream[at] is not 1..=4 })
+    and not variations.holds_header(stream[start..end])
+}
+
+// Apart from filler, it's NNNN alone, ZCZC and anything, or NNNN and then ZCZC and anything.
+spec fn has_signal_form(gap: [u8]) -> Bool {
+  any at in 0..gap.size {
+    is_idle(gap, 0, at)
+      and (appears_at(gap, "ZCZC".bytes, at)
+        or (appears_at(gap, "NNNN".bytes, at) and may_follow_nnnn(gap, at + 4)))
+  }
+}
+
+spec fn may_follow_nnnn(gap: [u8], from: Int) -> Bool {
+  is_idle(gap, from, gap.size)
+    or any at in from..gap.size { is_idle(gap, from, at) and appears_at(gap, "ZCZC".bytes, at) }
+}
+
+spec fn is_idle(bytes: [u8], start: Int, end: Int) -> Bool {
+  0 <= start <= end <= bytes.size
+    and every at in start..end { bytes[at] is 0x00 | 0x16 | 0x7f | ' ' | '\t' | '\r' | '\n' }
 }

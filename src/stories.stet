@@ -1,5 +1,5 @@
 // Decides whether each piece of a stream is a story, or has to be set aside.
-part intact
+part gaps, intact
 
 import ./boundaries
 import ./header { Header }
@@ -90,6 +90,9 @@ fn piece_at(stream: [u8], start: Size) -> Piece {
       stream[at] is 0x00 | 0x16 | 0x7f | ' ' | '\t' | '\r' | '\n'
     }
   }
+
+  // The only other bytes that are passed over are a carrier's signals.
+  claim (result.content is :signals) == signals.is_carrier_gap(stream, start, result.span.end)
 
   // A story is never taken from two messages.
   claim boundaries.holds_one_message_at_most(stream, start, result.span.end)

@@ -1,5 +1,6 @@
 // Finds headers with an agency's own priority code or field sizes, such as "reut01234 u sport 80".
 // We can't read those messages, but have to notice one that ran into a story.
+import ./header
 import ./wire { digits, next_digit }
 
 const letters = ascii_set_where(byte => byte.is_letter())
@@ -83,4 +84,15 @@ pub spec fn holds_header(bytes: [u8]) -> Bool {
 
 pub spec fn holds_header_from(bytes: [u8], source: [u8]) -> Bool {
   any at: Fields { is_header_from(bytes, at, source) }
+}
+
+// A standard header has the loose shape too, so one search finds both kinds.
+pub proof fn standard_header_counts(bytes: [u8], source: Int) {
+  require header.is_shaped_like_header(bytes, source)
+  claim holds_header(bytes)
+
+  number = bytes.skip(source, letters)
+  number_end = bytes.skip(number, digits)
+  category_end = bytes.skip(number_end + 3, letters)
+  prove is_header(bytes, Fields { source, number, number_end, category_end, end: category_end + 2 })
 }
