@@ -69,6 +69,22 @@ for unit in ["a", "0", "a00 ", " b002 u pol 4 lead", " b002 u pol 4   ", "071045
     text = f"It said {unit * 1_000_000}."
     assert [story["text"] for story in run(last.replace(b"Whole.", text.encode()))] == [text], unit
 
+# A carrier's clean day gives no report, so one message that lost its SOH stands out.
+day = [f"ZCZC WLA{index:03}\r\n\x01byn{index:04} 3 pol 200\r\n{index}\r\n"
+       f"\x02{text_of(index)}\x03071045 GMT jan 91\x04\r\nNNNN\r\n" for index in range(2610)]
+feed = "".join(day).encode()
+assert [story["text"] for story in run(feed)] == [text_of(index) for index in range(2610)]
+assert not run_command(feed).stderr and run(feed, "--damaged") == run(feed, "--missing") == []
+before, message = day[700].removesuffix("\r\nNNNN\r\n").split("\x01")
+fragments = run(feed.replace(b"\x01byn0700", b"byn0700"), "--damaged")
+assert [piece["content"] for piece in fragments] == ["\r\nNNNN\r\n" + before, message]
+
+# Routing and the filler around the signals may have any length, and gaps may be many.
+for unit in [b"\x16", b"ZCZC", b"NNNN\r\n", b"0", b"a00 ", b"z\xfcrich "]:
+    gap = b"NNNN" + b"\x16" * 1_000_000 + b"ZCZC" + unit * 1_000_000
+    assert run(gap + last + gap, "--damaged") == [], unit
+assert run((last + b"NNNNZCZC") * 300_000, "--damaged") == []
+
 # Every part that has no limit is written in full, in each output, from UTF-8 or from Latin-1.
 information, keywords, line = (" ".join(f"{word}-{index}" for index in range(200_000))
                                for word in ["léad", "Zürich", "Grüezi"])
