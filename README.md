@@ -60,6 +60,26 @@ header lines (such messages are set aside, but see Limits); the meanings of cate
 splitting the keyword line, since agencies separate keywords differently; typesetting codes; and
 character sets other than UTF-8 and Latin-1.
 
+### What's passed over
+
+A *gap* runs from the feed's start, or from just after an EOT, to the next SOH or the feed's end. It's
+passed over if it has only filler (NUL, SYN, DEL, space, tab, CR and LF), or has one of these signals
+from a telex carrier, with any filler before, between and after:
+
+- `NNNN` alone.
+- `ZCZC` and its routing.
+- `NNNN`, and then `ZCZC` and its routing.
+
+The routing is the rest of the gap, in any form and of any length. Such a gap isn't reported, isn't
+written by `--damaged` and doesn't affect the exit code, though offsets count its bytes. Any other
+text, such as `nnnn` or `NNNN NNNN`, is set aside.
+
+A message that lost its SOH lies in the gap after its `ZCZC`, and mustn't vanish as routing. So a gap
+isn't passed over if it has STX, ETX, EOT, or the shape of a standard or an agency's header.
+
+Inside a message these letters mean nothing special. So if a story lost its EOT, the signals after it
+are part of its trailer.
+
 ## How it recovers
 
 The feed is cut before each SOH, after each EOT, and before anything shaped like a header, even in
@@ -94,8 +114,12 @@ Some damage leaves, byte for byte, a well-formed message. So these are set aside
   12 vols" in a story from `A`.
 - One that goes on after a stamp that counts, even by chance, as in "1250000 Jan 2026".
 
+So is a gap whose routing has a header's shape by chance, as in `ZCZC WLA123 p bonn 12`.
+
 And these aren't noticed:
 
+- What's left of a message after a `ZCZC` is passed over as routing if it has none of its four framing
+  characters, and its header is garbled or was cut off before its word count.
 - Two stories can be joined where four framing characters in a row are lost, the first story has no
   stamp that counts, and the second header is garbled, or is an agency's own with another source. A
   header that varies beyond the shape in NOTES.md is as good as garbled.
@@ -200,7 +224,10 @@ Proved, for every feed:
   that line, and its keywords are the one line between that and its STX. Those two lose only the white
   space at their ends, and are decoded from UTF-8 or Latin-1.
 - **Nothing vanishes.** The pieces cover the feed with no gap or overlap, and only idle bytes are
-  classed as filler.
+  classed as filler. What's classed as a carrier's signals has no framing character, and nothing
+  shaped like a standard or an agency's header.
+- **Signals are passed over.** Each gap that has a carrier's signals, as described above, is classed as
+  signals in the split of the whole feed, whatever surrounds it. Nothing else is.
 - **Entries are whole.** A JSON line reads back as the piece's position, with all of a story's header
   fields, trailer and text, or all of a fragment. An entry in the listing has every character of each
   header field and the trailer, and every one of a text or a fragment but its spaces and line breaks.
@@ -215,12 +242,12 @@ Proved, for every feed:
 - **No crash.** The command never panics, from reading its options to writing its output, though it
   can run out of memory. Finding each piece and formatting its entry always end.
 
-The first five stop at the pieces that the splitter returns, and the sixth at the entry that's made
+The first six stop at the pieces that the splitter returns, and the seventh at the entry that's made
 from one piece. The next two are about adding one piece, and about one round's list before it's
 formatted. Only tested:
 
 - That the command writes each entry out, in order and in full, and reports each fragment on standard
-  error, that nothing in a feed can pose as an entry, and the exit codes.
+  error and no signals, that nothing in a feed can pose as an entry, and the exit codes.
 - The listing's layout and how it shows other characters, and the lost marks and the reason for damage
   in either output.
 - That the damaged stories in the table are recovered, that one that lost its ETX has all its text,
@@ -231,10 +258,11 @@ formatted. Only tested:
 - That awkward feeds don't make the command slow.
 
 The tests compare the splitter with a model of a noisy line, which also sends blank keyword lines,
-nine agency variations, and prose that has a stamp or a header's shape. They try all 65,536 ways for
-two neighboring stories to lose their framing and header line breaks, and end a capture at each byte
-of a message. They run the built command on a noisy feed of 20,000 stories, and on a story and a
-fragment whose information, keywords and text are each over 2 MB.
+nine agency variations, a carrier's signals, and prose that has a stamp or a header's shape. They try
+all 65,536 ways for two neighboring stories to lose their framing and header line breaks, and end a
+capture at each byte of a message. They run the built command on a noisy feed of 20,000 stories, on a
+carrier's day of 2,610, on megabytes of routing, and on a story and a fragment whose information,
+keywords and text are each over 2 MB.
 
 They also compare `--missing` with a slow model, and run it on a week's noisy feed and on captures of
 about 100 MB with a million rounds, with 280,000 series, and with over a million fragments of one
