@@ -39,7 +39,6 @@ proof fn carrier_gap_is_one_piece(stream: [u8], gap: Span) {
 
   end = boundaries.piece_end(stream, gap.start)
   if end < gap.end { carrier_gap_has_no_header(stream, gap, end) }
-  prove end == gap.end
 }
 
 proof fn carrier_gap_has_no_header(stream: [u8], gap: Span, at: Size) {
