@@ -203,48 +203,57 @@ And it asks for too much in these:
 
 ## What's proved, and what's tested
 
-Proved, for every feed:
+The proofs are about the bytes that arrived, and can't tell what was sent. So all that's under Limits
+and "Where the list is wrong" can still happen, including two stories that are joined, a message that's
+taken for routing, and a loss that isn't listed.
 
-- **No mixing.** A story is one unbroken run of the feed. It has each of SOH, STX, ETX and EOT in its
-  place unless that one is marked as lost, and nowhere else in its header, text or trailer. It holds
-  no second header of the standard shape, and no agency's header where one counts. Its text runs from
-  its STX to its ETX, or to a time stamp if the ETX was lost. Only filler comes between a stamp that
-  counts and the ETX after it, or the story's end if the ETX was lost. A trailer has at most 50
-  bytes, apart from filler at its ends.
+Proved of how any feed is split into pieces:
+
+- **A story has no sign of a second message.** It's one unbroken run of the feed. It has SOH, STX, ETX
+  and EOT once each and in their places, apart from those marked as lost. It holds no second header of
+  the standard shape, and no agency's header where one counts. Its text runs from its STX to its ETX,
+  or to a time stamp if the ETX was lost. Only filler comes between a stamp that counts and the ETX,
+  or the story's end if the ETX was lost. Its trailer has at most 50 bytes, apart from filler at its
+  ends.
 - **Confirmed edges.** A story with no SOH begins only where the table above says. One with no EOT is
   followed by an SOH, or has no more than a time stamp for its trailer.
-- **Intact stories come through.** The split of the whole feed has each intact message as a story
-  with all its fields and text, whatever surrounds it, apart from the three kinds under Limits.
-  Intact means all four control characters, a trailer of up to 50 bytes, and a header as described
-  above, whose lines end with CR, LF or both. If a lone CR comes before a blank keyword line, the
-  header has to have a second CR and no optional information. These conditions are stated in bytes,
-  and not by the program's own readers.
-- **Its own fields.** A story's source, number, priority and category are the bytes that its header
-  opens with. Its word count is the number after them, its optional information is all the rest of
-  that line, and its keywords are the one line between that and its STX. Those two lose only the white
-  space at their ends, and are decoded from UTF-8 or Latin-1.
-- **Nothing vanishes.** The pieces cover the feed with no gap or overlap, and only idle bytes are
-  classed as filler. What's classed as a carrier's signals has no framing character, and nothing
-  shaped like a standard or an agency's header.
-- **Signals are passed over.** Each gap that has a carrier's signals, as described above, is classed as
-  signals in the split of the whole feed, whatever surrounds it. Nothing else is.
-- **Entries are whole.** A JSON line reads back as the piece's position, with all of a story's header
-  fields, trailer and text, or all of a fragment. An entry in the listing has every character of each
-  header field and the trailer, and every one of a text or a fragment but its spaces and line breaks.
-  There, printable ASCII is proved to stay as it is, and any other character to keep its place.
-- **Numbers and rounds.** Every story has a number, and a fragment has one just as described above.
-  The source, number, priority and category are those that the piece opens with. Adding a piece puts
-  it in its own series, in the round that the three rules give, and changes no other round.
-- **No loss is hidden, and nothing else is listed.** A round's list has a number just if the round
-  covers it, and has no story with it or has a fragment with it that isn't replaced. The list ascends,
-  and has no number twice. A damaged number has its first such fragment, and a run that wasn't seen
-  has no story or fragment in it, and is as long as it can be.
-- **No crash.** The command never panics, from reading its options to writing its output, though it
-  can run out of memory. Finding each piece and formatting its entry always end.
+- **Intact stories come through,** with all their fields and text, whatever surrounds them, apart from
+  the three kinds that Limits says are set aside. Intact means all four control characters, a trailer
+  of up to 50 bytes, and a header as described above, whose lines end with CR, LF or CR LF. If the
+  keyword line is blank, the line before it has to end with LF or CR LF. A lone CR will do there only
+  if there's no optional information, and the blank line is just a CR or a CR LF.
+- **Its own fields.** A story's source, number, priority, category, word count and optional
+  information come from its own first line. Its keywords are what lies between that line and its STX.
+  The information and the keywords lose only the white space at their ends, and are decoded from UTF-8
+  or Latin-1.
+- **Every byte is accounted for.** Each is in exactly one story, fragment, run of filler or gap of
+  signals. Only the seven filler characters are taken for filler.
+- **Signals are passed over.** A gap that has a carrier's signals, as described above, is taken for
+  signals whatever surrounds it, unless it has a framing character or the shape of a standard or an
+  agency's header. Nothing else is taken for signals.
 
-The first six stop at the pieces that the splitter returns, and the seventh at the entry that's made
-from one piece. The next two are about adding one piece, and about one round's list before it's
-formatted. Only tested:
+Proved of the entry that's made for one story or fragment:
+
+- **Entries are whole.** A JSON line has the position, and all of a story's header fields, trailer and
+  text, or all of a fragment. The listing leaves out no character of those, other than spaces and line
+  breaks in a text or a fragment, and changes no printable ASCII.
+
+Proved of each step of `--missing`:
+
+- **Numbers and rounds.** Every story has a number, and a fragment has one just as described above.
+  Its source, number, priority and category are those that it opens with. Adding it puts it in its own
+  series, in the round that the three rules give, and changes no other round.
+- **A round's list has every loss that the round covers, and nothing else.** A loss is a number that
+  has no story in that round, or has a fragment there that isn't replaced. The list ascends, and has
+  no number twice. A damaged number comes with its first such fragment. A run that wasn't seen has no
+  story or fragment in it, and is as long as it can be.
+
+Proved of the whole command:
+
+- **No crash.** It never panics, from reading its options to writing its output, though it can run out
+  of memory. Finding each piece and formatting its entry always end.
+
+Only tested:
 
 - That the command writes each entry out, in order and in full, and reports each fragment on standard
   error and no signals, that nothing in a feed can pose as an entry, and the exit codes.
@@ -254,6 +263,9 @@ formatted. Only tested:
   and that EOT or SOH has to follow its stamp.
 - That `--missing` adds every piece and writes every round's list, the order of the series and rounds,
   and the list's lines in either output.
+- That a story is set aside if its keywords ran into its first line, or if its header has words on a
+  third line, so that it isn't written with the wrong keywords.
+- That a gap with only filler is passed over.
 - That messages with agency variations are set aside.
 - That awkward feeds don't make the command slow.
 
