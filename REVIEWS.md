@@ -64,3 +64,62 @@ hurt an editor. The worst are first.
   rest of its trailer is reported as a fragment.
 - The table says that a story with no SOH is recovered after ETX and a stamp. It's set aside if 34 or
   more bytes of filler lie between that ETX and a stamp with a zone.
+
+## 2027-01-07, at 3081684
+
+**One small bug found.** It sets a sound story aside, and reports it. Feeds are written for `printf`.
+
+### The bug
+
+**A space after the word count sets a story with no keywords aside, if its first line ends with a
+lone CR.**
+
+- Input: `\001a001 1 pol 3 \r\r\002Text.\003\004`. It's the same with `\r\r\n`, as on a CR LF line that
+  dropped one LF.
+- Right answer: story a001, with priority 1, category pol, no keywords and code 0. NOTES.md says that
+  after two CRs a story "is set aside if it has optional information, where keywords could hide, and
+  otherwise has a blank keyword line". This one has none, and no keywords could hide in a space. The
+  program agrees when the lines end with `\r\n\r\n`, where it gives `"information":""`. It also writes
+  the story if the space is left out.
+- What it did: wrote no story, reported `set aside a001 1 pol 3 (offset 0, 24 bytes): its header can't
+  be read`, and exited with 1. `--missing` asks for the story again. An agency that always sends that
+  space, and ends its lines with CR, would have every story without keywords set aside.
+
+### What was tried
+
+- 3.9 million pairs of messages: every way to lose their eight framing characters and four header
+  line ends, with a standard, an agency's or a garbled second header, five trailers, four kinds of
+  line end, and with or without keywords, information and a carrier. No story that was written had a
+  wrong source, priority, category, keywords or text, apart from the joins that README.md gives.
+- The last two tickets' "as before", against builds from before each, on 300,000 noisy messages with
+  random gaps. The stories and the list were the same. So were the fragments, apart from just the
+  24,460 gaps that a separate model passes over. The release build agreed with `stet build`'s.
+- Both outputs sent to one file, pipe or terminal, where no report broke into a line. Pipes that don't
+  block, a socket, input that was partly read, a limit on file size, signals, odd file names and
+  wrong options.
+- A capture of 4.5 GB, from a file and a pipe. It took about 25 seconds, and the offsets were right.
+- Headers with spaces, filler and blank lines in odd places, empty texts, and Latin-1 text.
+
+### For the owner to decide
+
+These are more gaps, beside the nine above. The worst are first.
+
+10. **An extra header line can become the keywords, with code 0, though nothing was lost.**
+    `\001a001 3 pol 1\r\rBy Jane Doe\r\002Text.\003\004` has lines that end with CR, a blank keyword
+    line and a third line. It's written with `Keywords: By Jane Doe`. README.md says that such a
+    message is set aside unless it also loses a line break, and with LF or CR LF it is. It isn't
+    counted as a bug, since a teleprinter's header that lost some of its line ends has the same bytes.
+11. **A late resend can hide the next day's loss.** With 001-300, a resend of 005, then 301, and then a
+    new day of 001-050 that lacks 005, `--missing` doesn't list the new day's 005. If the first 005
+    was damaged, it's still asked for, though its resend came.
+12. **Parts that share a number hide each other's loss.** After a whole a002, a second a002 with the
+    same priority and category and another text, cut off, gives an empty list and code 0. The
+    fragment is still reported on standard error.
+13. **A lost ETX can change a figure.** This is gap 8, but the stamp can begin inside a number.
+    `\001a001 3 pol 1\r\nK\r\n\002Exports 3120000 May 26\004` is written as "Exports 3", with code 0.
+14. **`--missing` can ask for many messages that were never sent.** With 001-300 that lacks 150, a new
+    day's 001 and then the resend of 150, it asks for 002-149 of the new day, and for 150 again. A day
+    that ends at 985 has 986-999 listed.
+15. **An intact story's characters can be misread,** with code 0. Latin-1 keywords with a no-break space
+    after an accented capital, as in `SANT\311\240: grippe`, are also valid UTF-8, and become
+    "SANTɠ: grippe". Windows-1252, which is left out, has its euro sign and quotes listed as U+FFFD.
