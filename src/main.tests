@@ -1,4 +1,5 @@
 // These tests run the real main on a simulated machine.
+import json
 import server/scenarios { CommandResult, run_command, start_command, write_file }
 import ./samples { budget, encoded, storm }
 
@@ -445,4 +446,58 @@ test "the signals' letters mean nothing in a header, a text or a trailer" with s
         + "\n",
     }
   })
+}
+
+fn expect_json(feed: Str, exit_code: u8, lines: [Text]) {
+  with_tool(() => {
+    done = run_command("--json", input: encoded(feed))
+    expect done.exit_code == exit_code and done.stdout == lines.join("\n") + "\n"
+    expect done.stderr.contains("set aside") == (exit_code == 1)
+  })
+}
+
+// Expects the feed's first messages to be set aside for this damage, one at each of the offsets,
+// and the rest to be stories.
+fn expect_set_aside(messages: [Text], damage: Str, offsets: [Int]) {
+  lines = List.filled_by(offsets.size, index => {
+    content = encoded(messages[index]).utf8_lossy()
+    "\{\"offset\":{offsets[index]},\"length\":{content.size},\"damage\":\"{damage}\","
+      + "\"content\":{json.encode(content)}}\n"
+  })
+
+  with_tool(() => {
+    done = run_command("--damaged --json", input: encoded(messages.join("")))
+    expect done.exit_code == 1 and done.stdout == lines.join("")
+    expect done.stderr.count("set aside") == offsets.size
+  })
+}
+
+test "a story with no ETX is set aside if a digit stands just before its stamp" with scenarios {
+  feed = [
+    "<a001 3 pol 1\r\nK\r\n[Exports 3120000 May 26>",
+    "<a002 3 pol 1\r\nK\r\n[It ended 2-1071045 GMT jan 91",
+    story("a003 3 pol"),
+  ]
+
+  expect_set_aside(feed, "uncertain_end", [0, 42])
+}
+
+test "a figure comes through if an ETX, a line break or a stop follows it" with scenarios {
+  feed = "<a001 3 pol 1\r\nK\r\n[Exports 3120000 May 26]071045 GMT jan 91>"
+    + "<a002 3 pol 1\r\nK\r\n[It ended 2-1\r\n071045 GMT jan 91>"
+    + "<a003 3 pol 1\r\nK\r\n[It ended 2-1.071045 GMT jan 91>"
+
+  lines = [
+    `{"offset":0,"length":60,"source":"a","number":"001","priority":3,"category":"pol",`
+      + `"keywords":"K","word_count":1,"information":"","trailer":"071045 GMT jan 91",`
+      + `"lost":[],"text":"Exports 3120000 May 26"}`,
+    `{"offset":60,"length":51,"source":"a","number":"002","priority":3,"category":"pol",`
+      + `"keywords":"K","word_count":1,"information":"","trailer":"071045 GMT jan 91",`
+      + `"lost":["ETX"],"text":"It ended 2-1\r\n"}`,
+    `{"offset":111,"length":50,"source":"a","number":"003","priority":3,"category":"pol",`
+      + `"keywords":"K","word_count":1,"information":"","trailer":"071045 GMT jan 91",`
+      + `"lost":["ETX"],"text":"It ended 2-1."}`,
+  ]
+
+  expect_json(feed, 0, lines)
 }
