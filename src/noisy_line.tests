@@ -19,6 +19,7 @@ table Body      | text: Str                                  | quotes_a_clue: Bo
   ends_in_stop  | "It passed."                               | false
   ends_in_space | "It passed.\r\n "                          | false
   ends_in_digit | "It ended 2-1"                             | false
+  ends_in_sum   | "Exports 3120000 May 26"                   | false
   cites_number  | "This corrects byn0170\r\n"                | false
   like_header   | "CAC40 a perdu 2%\r\net l'A320 a fait 12"  | false
   quotes_header | "Kill:\r\nbyn0170 2 pol 80\r\nBonn\r\nNow." | true
@@ -341,6 +342,11 @@ test "on a very noisy line, a variation between two stories keeps the rules" {
     for message in [story, varied, story] { line.send(message) }
     _ = check_rules(line)
   }
+}
+
+test "whatever a message loses, a text that ends with a figure is written whole or not at all" {
+  message = plain_message(each(Body.ends_in_digit, Body.ends_in_sum), each(Trailer.all))
+  for lost in 0..(1 << 8) { _ = check_rules(three_messages(message, lost)) }
 }
 
 test "a single loss costs no story, unless it's an STX" {

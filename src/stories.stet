@@ -118,6 +118,11 @@ fn piece_at(stream: [u8], start: Size) -> Piece {
     stamp.starts_stamp(rest, story.text.size())
   }
 
+  // No text ends in the middle of a run of digits, which would change a figure.
+  claim if result.content is :story(story) {
+    not (stream[story.text.end - 1].is_digit() and stream[story.text.end].is_digit())
+  }
+
   // Even with no header that we'd recognize, another story can't follow a stamp that had no ETX
   // before it, or make a trailer too long. Only a story with its ETX may cite a stamp in prose.
   claim if result.content is :story(story) {
