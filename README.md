@@ -88,7 +88,7 @@ the middle of a line. Then each piece is judged:
 | A story that lost | is recovered if |
 |-|-|
 | EOT | its ETX is followed by a trailer and the next SOH, or by no more than a time stamp |
-| ETX | its text ends with a time stamp, and then comes EOT or the next SOH |
+| ETX | its text ends with a time stamp that has no digit just before it, and then comes EOT or the next SOH |
 | SOH | its header comes first in the feed, or follows EOT, ETX, or ETX and a time stamp |
 | STX | never, since its first line of text could be taken for its keywords |
 
@@ -116,6 +116,9 @@ Some damage leaves, byte for byte, a well-formed message. So these are set aside
 
 So is a gap whose routing has a header's shape by chance, as in `ZCZC WLA123 p bonn 12`.
 
+A story that lost its ETX is set aside if its text really ended with a digit, as in
+`2-1071045 GMT jan 91`, since that can't be told from a figure such as "3120000 May 26".
+
 And these aren't noticed:
 
 - What's left of a message after a `ZCZC` is passed over as routing if it has none of its four framing
@@ -133,7 +136,8 @@ And these aren't noticed:
 - A header with an extra line that also loses a line break is read as two lines, with wrong keywords.
   A NUL or a SYN before the STX counts as such a line.
 - If a text ends with a time stamp of its own, has no trailer and lost its ETX, that stamp is written
-  as the trailer.
+  as the trailer, unless a digit stands just before it. So "Exports 120000 May 26" becomes "Exports ",
+  and "Exports 3.120000 May 26" becomes "Exports 3.".
 - Keywords of 1 to 3 digits are read as part of the word count if they ran into it, and a teleprinter's
   CR CR LF follows.
 
@@ -215,6 +219,7 @@ Proved of how any feed is split into pieces:
   or to a time stamp if the ETX was lost. Only filler comes between a stamp that counts and the ETX,
   or the story's end if the ETX was lost. Its trailer has at most 50 bytes, apart from filler at its
   ends.
+- **No run of digits is cut.** A story's text never ends between two digits.
 - **Confirmed edges.** A story with no SOH begins only where the table above says. One with no EOT is
   followed by an SOH, or has no more than a time stamp for its trailer.
 - **Intact stories come through,** with all their fields and text, whatever surrounds them, apart from

@@ -349,11 +349,13 @@ test "whatever a message loses, a text that ends with a figure is written whole 
   for lost in 0..(1 << 8) { _ = check_rules(three_messages(message, lost)) }
 }
 
-test "a single loss costs no story, unless it's an STX" {
+test "a single loss costs no story, unless it's an STX, or an ETX after a digit" {
   bit = each(0..16)
-  is_stx = bit % 8 == 2  // The drops are used from the highest bit down.
-  message = Message { ..plain_message(:ends_in_digit, :zoned), has_keywords: each(true, false) }
-  expect check_rules(three_messages(message, 1 << bit)) == if is_stx { 2 } else { 3 }
+  (is_stx, is_etx) = (bit % 8 == 2, bit % 8 == 1)  // The drops are used from the highest bit down.
+  body = each(Body.ends_in_digit, Body.ends_in_word, Body.ends_in_stop, Body.empty)
+  message = Message { ..plain_message(body, :zoned), has_keywords: each(true, false) }
+  costs_a_story = is_stx or (is_etx and body == :ends_in_digit)
+  expect check_rules(three_messages(message, 1 << bit)) == if costs_a_story { 2 } else { 3 }
 }
 
 table Scrap  | text: Str {

@@ -257,6 +257,9 @@ fn read_story(stream: [u8], span: Span) -> Story {
   if not can_be_trailer(trailer) { fail Damage.run_on }
   if not is_end_marked and not is_bare_trailer(trailer) { fail Damage.run_on }
 
+  // A stamp straight after a digit may be the end of a figure, as in "3120000 May 26".
+  if etx_at is none and stream[text_end - 1].is_digit() { fail Damage.uncertain_end }
+
   var lost = List<Mark>()
   if not has_soh { lost.push(:soh) }
   if etx_at is none { lost.push(:etx) }

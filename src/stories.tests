@@ -193,6 +193,11 @@ test "without ETX, a text needs both a time stamp and a control character after 
   expect outcome("<a001 2 i 2\r\nA\r\n[One.071045 jan 91") == ["uncertain_end"]
 }
 
+test "a story that may run on says so, even with a digit before its stamp" {
+  text = each("2-1071045 jan 91 and more", "a002 u pol 4 2-1071045 jan 91")
+  expect outcome("<a001 2 i 2\r\nA\r\n[{text}>") == ["run_on"]
+}
+
 test "a header that's quoted in a header doesn't take over its story" {
   quoting = "byn0179 1 pol 2 re byn0178 5 spo 195\r\nBonn\r\n[It failed.]>"
   expect outcome("<{quoting}") == ["no_text_start", "uncertain_start"]
@@ -206,6 +211,7 @@ test "the damage that README.md says goes unnoticed is read as it says" {
   expect outcome("<a001 1 i 1\r\nA\r\n[One.]071045 jan 91????\r\nB\r\nTwo.>") == ["A: One."]
   expect outcome("<a001 1 i 1\r\nABy our staff\r\n[One.]>") == ["ABy our staff: One."]
   expect outcome("<a001 1 i 1\r\nA\r\n[Hold until 071200 jan 91>") == ["A: Hold until -ETX"]
+  expect outcome("<a001 1 i 1\r\nA\r\n[Exports 3.120000 May 26>") == ["A: Exports 3. -ETX"]
 }
 
 test "a header with no SOH is uncertain after noise, or where its source runs into other letters" {
