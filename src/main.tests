@@ -501,3 +501,26 @@ test "a figure comes through if an ETX, a line break or a stop follows it" with 
 
   expect_json(feed, 0, lines)
 }
+
+// Each character here stands for the byte with its number, so "Ã¼" is the UTF-8 of "ü".
+fn raw(feed: Str) -> List<u8> {
+  encoded(feed).utf8_lossy().char_list().map(char => u8(Int(char)))
+}
+
+test "stray bytes garble the UTF-8 around them only if they aren't outnumbered" with scenarios {
+  (sent, shown) = each(
+    ("ZÃ¼rich, GenÃ¨ve, cafÃ", "Zürich, Genève, cafÃ"),
+    ("ZÃ¼rich cafÃ", "ZÃ¼rich cafÃ"),
+    ("SANTÉ\u{a0}: décès", "SANTÉ\u{a0}: décès"),
+  )
+
+  options = each("", "--json")
+  with_tool(() => {
+    whole = raw("<a001 3 pol 1 {sent}\r\n{sent}\r\n[{sent}]{sent}>")
+    written = run_command(options, input: whole)
+    expect written.exit_code == 0 and written.stdout.count(shown) == 4
+
+    set_aside = run_command("--damaged {options}", input: raw("<a001 3 pol 1\r\nK\r\n[{sent}"))
+    expect set_aside.exit_code == 1 and set_aside.stdout.count(shown) == 1
+  })
+}
