@@ -24,9 +24,41 @@ pub fn next_digit(bytes: [u8], from: Size) -> Size? {
 pub fn decode(bytes: [u8]) -> Text {
   claim if bytes.utf8() is not none { result.bytes == bytes }
   claim if every byte in bytes { byte < 0x80 } { result.bytes == bytes }
-  claim if bytes.utf8() is none { result.bytes == bytes.flat_map(byte => latin1_in_utf8(byte)) }
+
+  // No byte is dropped. Each is either kept as part of its character, or read as Latin-1.
+  claim if bytes.utf8() is none and surplus(bytes, bytes.size) > 0 {
+    result.bytes == with_strays_as_latin1(bytes, bytes.size)
+  }
+
+  claim if bytes.utf8() is none and surplus(bytes, bytes.size) <= 0 {
+    result.bytes == bytes.flat_map(byte => latin1_in_utf8(byte))
+  }
 
   bytes.utf8() else Text.from_latin1(bytes)
+}
+
+// The size of the valid UTF-8 character that starts here, or 0 if none does.
+spec fn size_at(bytes: [u8], at: Int) -> Int {
+  if 0 <= at < bytes.size and bytes.decode_char(at) is some((_, size)) { size } else { 0 }
+}
+
+// This byte belongs to no valid UTF-8 character.
+spec fn is_stray(bytes: [u8], at: Int) -> Bool {
+  every start in at - 3..=at { start + size_at(bytes, start) <= at }
+}
+
+// How many more characters of two or more bytes than stray bytes there are before `end`.
+spec fn surplus(bytes: [u8], end: Int) -> Int {
+  if end <= 0 { return 0 }
+  at = end - 1
+  surplus(bytes, at) + Int(size_at(bytes, at) >= 2) - Int(is_stray(bytes, at))
+}
+
+// The bytes before `end`, with each stray one read as Latin-1.
+spec fn with_strays_as_latin1(bytes: [u8], end: Int) -> [u8] {
+  at = end - 1
+  byte = bytes.get(at) else return []
+  with_strays_as_latin1(bytes, at) + if is_stray(bytes, at) { latin1_in_utf8(byte) } else { [byte] }
 }
 
 spec fn latin1_in_utf8(byte: u8) -> [u8] {
