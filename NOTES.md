@@ -26,6 +26,8 @@
 8. `--missing` lists nothing else.
 9. Intact messages with a carrier's signals between them give no report, and exit with 0 unless
    `--missing` lists a number, so long as the routing has no sign of a message.
+10. Valid UTF-8 is written unchanged, and no byte of a text or a fragment is dropped in reading its
+    characters.
 
 ## Other rules
 
@@ -44,7 +46,6 @@
   aside.
 - A time stamp counts as a clue only with an English month, and a zone of three capitals or none.
   Any other trailer is still written out as it came.
-- Each field, text and fragment is read as UTF-8 if it's valid as that, and otherwise as Latin-1.
 - The listing indents text, and shows control characters as pictures such as ␂, or as U+FFFD. JSON
   keeps them, along with the line breaks as they arrived.
 - A fragment's header needs only the shape of its first five fields to give it a number. One digit of

@@ -60,6 +60,13 @@ header lines (such messages are set aside, but see Limits); the meanings of cate
 splitting the keyword line, since agencies separate keywords differently; typesetting codes; and
 character sets other than UTF-8 and Latin-1.
 
+### Characters
+
+Each field, text and fragment is read by itself, in every output. A *stray* byte is one that belongs
+to no valid UTF-8 character. With none, it's UTF-8. If it has more valid characters of two or more
+bytes than it has stray bytes, it's read as UTF-8, with each stray byte as Latin-1. So a text that
+lost its last byte gives "Zürich, Genève, cafÃ". Otherwise, also in a tie, all of it is Latin-1.
+
 ### What's passed over
 
 A *gap* runs from the feed's start, or from just after an EOT, to the next SOH or the feed's end. It's
@@ -138,6 +145,9 @@ And these aren't noticed:
 - If a text ends with a time stamp of its own, has no trailer and lost its ETX, that stamp is written
   as the trailer, unless a digit stands just before it. So "Exports 120000 May 26" becomes "Exports ",
   and "Exports 3.120000 May 26" becomes "Exports 3.".
+- UTF-8 with at least as many stray bytes as characters of two or more bytes has all of those garbled,
+  as in "ZÃ¼rich cafÃ". Rare Latin-1 is read as UTF-8, if it's valid as that or meets the rule by
+  chance, as with "É" before a no-break space and no other accent.
 - Keywords of 1 to 3 digits are read as part of the word count if they ran into it, and a teleprinter's
   CR CR LF follows.
 
@@ -242,6 +252,8 @@ Proved of the entry that's made for one story or fragment:
 - **Entries are whole.** A JSON line has the position, and all of a story's header fields, trailer and
   text, or all of a fragment. The listing leaves out no character of those, other than spaces and line
   breaks in a text or a fragment, and changes no printable ASCII.
+- **Characters are read by the rule above.** Valid UTF-8 is unchanged. In anything else, each byte is
+  either kept in its UTF-8 character or read as Latin-1, as that rule says, so none is dropped.
 
 Proved of each step of `--missing`:
 

@@ -85,6 +85,12 @@ for unit in [b"\x16", b"ZCZC", b"NNNN\r\n", b"0", b"a00 ", b"z\xfcrich "]:
     assert run(gap + last + gap, "--damaged") == [], unit
 assert run((last + b"NNNNZCZC") * 300_000, "--damaged") == []
 
+# One character tips the balance between UTF-8 and Latin-1, however many stray bytes there are.
+strays = b"\xc3 " * 1_000_000
+for count, accent in [(1_000_001, "ü"), (1_000_000, "Ã¼")]:
+    [story] = run(last.replace(b"Whole.", strays + "ü".encode() * count))
+    assert story["text"] == "Ã " * 1_000_000 + accent * count, count
+
 # Every part that has no limit is written in full, in each output, from UTF-8 or from Latin-1.
 information, keywords, line = (" ".join(f"{word}-{index}" for index in range(200_000))
                                for word in ["léad", "Zürich", "Grüezi"])
