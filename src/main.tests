@@ -448,6 +448,9 @@ test "the signals' letters mean nothing in a header, a text or a trailer" with s
   })
 }
 
+// A whole message with this header.
+fn with_header(header: Str) -> Text { "<{header}[Text.]071045 GMT jan 91>" }
+
 fn expect_json(feed: Str, exit_code: u8, lines: [Text]) {
   with_tool(() => {
     done = run_command("--json", input: encoded(feed))
@@ -523,4 +526,16 @@ test "stray bytes garble the UTF-8 around them only if they aren't outnumbered" 
     set_aside = run_command("--damaged {options}", input: raw("<a001 3 pol 1\r\nK\r\n[{sent}"))
     expect set_aside.exit_code == 1 and set_aside.stdout.count(shown) == 1
   })
+}
+
+test "in a header with no LF, words after two CRs are on a third line" with scenarios {
+  headers = [
+    "a001 3 pol 1\r\rBy Jane Doe\r",
+    "a002 3 pol 1\r\rK\r\r",
+    "a003 3 pol 1\rK\r",
+    "a004 3 pol 1\r\rK\r\r\n",
+    "a005 3 pol 1\r\r\nK\r\r\n",
+  ]
+
+  expect_set_aside(headers.map(header => with_header(header)), "bad_header", [0, 52])
 }
