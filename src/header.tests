@@ -81,3 +81,70 @@ test "a header is found in running text, even with a priority that we can't read
   expect not starts_at("byn0178 is corrected", 0)
   expect not starts_at("byn0178 2 pol ", 0)
 }
+
+// The rest of this file writes headers out line by line, so it knows which words are on which.
+table Ending  | text: Str {
+  cr          | "\r"
+  lf          | "\n"
+  cr_lf       | "\r\n"
+  teleprinter | "\r\r\n"
+}
+
+table Padding | text: Str {
+  missing     | ""
+  space       | " "
+  mixed       | "\t\u{c} "
+}
+
+// What follows the word count.
+table Information | text: Str | words: Str {
+  missing         | ""        | ""
+  lead            | " lead"   | "lead"
+  padded_lead     | "  lead " | "lead"
+}
+
+data Line { before: Padding, has_words: Bool, inside: Padding, after: Padding }
+
+fn Line.words(self) -> Text {
+  if @has_words { "Bonn{@inside.text}Budget" } else { "" }
+}
+
+// The lines after the first.
+type Lines = List<Line> where it.size <= 3
+
+// Returns the keywords that were sent, or none if the header has to be refused.
+fn keywords_sent(information: Information, lines: Lines, ending: Ending) -> Text? {
+  may_hide_keywords = not information.words.is_empty()
+  keyword_line = lines.first() else {
+    // One CR CR LF has the bytes of a CR and then a blank line.
+    return if ending == :teleprinter and not may_hide_keywords { "" } else { none }
+  }
+
+  if lines[1..].any(line => line.has_words) { return none }
+  if ending == :cr and may_hide_keywords and not keyword_line.has_words { return none }
+  keyword_line.words()
+}
+
+fn expect_read_as_sent(information: Information, lines: Lines, ending: Ending) {
+  var sent = "a001 3 pol 1{information.text}{ending.text}"
+  for line in lines {
+    sent.add("{line.before.text}{line.words()}{line.after.text}{ending.text}")
+  }
+
+  header = parse(sent)
+  expect header?.keywords == keywords_sent(information, lines, ending)
+  if header is some(read) { expect read.information == information.words }
+}
+
+test "however its lines end, a header's keywords are the words on its second line" (lines: Lines) {
+  expect_read_as_sent(each(Information.all), lines, each(Ending.all))
+}
+
+test "words on any of up to three more lines are read as they were sent" {
+  padding = each(Padding.all)
+  lines = List.filled_by(each(0..=3), _ => {
+    Line { before: padding, has_words: each(false, true), inside: padding, after: padding }
+  })
+
+  expect_read_as_sent(each(Information.all), lines, each(Ending.all))
+}

@@ -140,6 +140,11 @@ fn ends_between_words(text: [u8]) -> Bool {
   text.ends_with(" ") and text.trim_end_chars(" ").last() is some(last) and last is not '\r' | '\n'
 }
 
+// Whether each line still ends with an LF, or else each ends with a lone CR.
+fn shows_every_line(sent: Str, arrived: [u8]) -> Bool {
+  arrived.count(byte => byte == '\n') == sent.count("\n") or arrived == sent.replace("\n", "").bytes
+}
+
 fn Line.send(edit self, message: Message) {
   index = @arrivals.size
   header = Header {
@@ -157,7 +162,7 @@ fn Line.send(edit self, message: Message) {
   _ = @carry("<")
   fields = @carry(fields_of(header, message.variation))
   lines = lines_after_fields(header, message)
-  has_every_lf = @carry(lines).count(byte => byte == '\n') == lines.count("\n")
+  has_every_line = shows_every_line(lines, @carry(lines))
   _ = @carry("[")
   text = @carry(message.body.text)
   _ = @carry("]{message.trailer.text}>")
@@ -167,7 +172,7 @@ fn Line.send(edit self, message: Message) {
   fate: Fate = match message.variation {
     none if end - start == sent_size and not message.body.quotes_a_clue => :comes_through
     none => :may_come_through
-    some(:extra_line) if not has_every_lf => :may_pass_for_standard
+    some(:extra_line) if not has_every_line => :may_pass_for_standard
     some(_) => :set_aside
   }
 
