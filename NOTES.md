@@ -38,6 +38,8 @@
 - Two CRs with no keywords after them may end the first line and a blank one, or be a teleprinter's
   CR CR LF after keywords that ran into the first line. The story is set aside if it has optional
   information, where keywords could hide, and otherwise has a blank keyword line.
+- Words after two or more CRs are on a third line if the header has no LF at all, so the story is set
+  aside. If it has an LF, the CRs are one teleprinter's line end, and the words are the keywords.
 - A story is never set aside for its word count, which is an estimate, or for a skipped number.
 - An agency's own header is letters and then 2 or more digits, and then, each after a space, one
   letter or digit, letters, and digits.

@@ -125,6 +125,8 @@ So is a gap whose routing has a header's shape by chance, as in `ZCZC WLA123 p b
 
 A story that lost its ETX is set aside if its text really ended with a digit, as in
 `2-1071045 GMT jan 91`, since that can't be told from a figure such as "3120000 May 26".
+So is a teleprinter's story, whose lines end with CR CR LF, if it has keywords and its header lost
+every LF. Words after two CRs are then taken for a third line.
 
 And these aren't noticed:
 
@@ -141,6 +143,7 @@ And these aren't noticed:
 - A dropout that removes a run of bytes, from inside one story to inside a later one, leaves a
   well-formed message.
 - A header with an extra line that also loses a line break is read as two lines, with wrong keywords.
+  So is one with a blank keyword line and an LF only after its third line, as in `\r\rBy Jane Doe\r\n`.
   A NUL or a SYN before the STX counts as such a line.
 - If a text ends with a time stamp of its own, has no trailer and lost its ETX, that stamp is written
   as the trailer, unless a digit stands just before it. So "Exports 120000 May 26" becomes "Exports ",

@@ -184,7 +184,7 @@ pub fn parse(bytes: [u8]) -> Header? {
   space = rest[..rest.size - rest.trim_start().size]
   if keywords.is_empty() {
     if not is_blank_keyword_line(space, information) { return none }
-  } else if ends_two_lines(space) {
+  } else if ends_two_lines(space) or (has_two_crs(space) and not bytes.has('\n')) {
     return none  // The keyword line was blank, and these words are on a third.
   }
 
@@ -203,8 +203,10 @@ pub fn parse(bytes: [u8]) -> Header? {
 // two lines, or just one, as a teleprinter's CR CR LF does. So they only count if there's no
 // optional information that the keywords could have run into.
 fn is_blank_keyword_line(space: [u8], information: [u8]) -> Bool {
-  ends_two_lines(space) or (information.is_empty() and space.find('\r') != space.find_last('\r'))
+  ends_two_lines(space) or (information.is_empty() and has_two_crs(space))
 }
+
+fn has_two_crs(space: [u8]) -> Bool { space.find('\r') != space.find_last('\r') }
 
 // An LF is always the last of a line's end, so a CR or an LF after it ends another line.
 fn ends_two_lines(space: [u8]) -> Bool {
