@@ -539,3 +539,32 @@ test "in a header with no LF, words after two CRs are on a third line" with scen
 
   expect_set_aside(headers.map(header => with_header(header)), "bad_header", [0, 52])
 }
+
+test "filler doesn't hide a lost line break or a third line" with scenarios {
+  headers = [
+    "a001 3 pol 1 leadBonn\r\n\u{0}",
+    "a002 3 pol 1\r\n\u{16}\r\nBy Jane Doe\r\n",
+    "a003 3 pol 1\r\u{0}\rBy Jane Doe\r",
+  ]
+
+  expect_set_aside(headers.map(header => with_header(header)), "bad_header", [0, 50, 106])
+}
+
+test "filler is dropped from the keywords' ends, and kept inside them" with scenarios {
+  feed = with_header("a001 3 pol 1 lead\r\nBonn\r\n\u{0}")
+    + with_header("a002 3 pol 1\r\n\u{0}\u{0}Bonn\u{0}Budget\u{7f}\r\n\u{16}\u{16}")
+    + with_header("a003 3 pol 1 lead\r\n\u{0}\r\n\u{0}")
+
+  rest = `"trailer":"071045 GMT jan 91","lost":[],"text":"Text."}`
+  expect_json(feed, 0, [
+    `{"offset":0,"length":52,"source":"a","number":"001","priority":3,"category":"pol",`
+      + `"keywords":"Bonn","word_count":1,"information":"lead",`
+      + rest,
+    `{"offset":52,"length":58,"source":"a","number":"002","priority":3,"category":"pol",`
+      + `"keywords":"Bonn\u0000Budget","word_count":1,"information":"",`
+      + rest,
+    `{"offset":110,"length":49,"source":"a","number":"003","priority":3,"category":"pol",`
+      + `"keywords":"","word_count":1,"information":"lead",`
+      + rest,
+  ])
+}
