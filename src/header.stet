@@ -254,10 +254,13 @@ pub spec fn information_of(bytes: [u8], header: Header) -> [u8] {
   rest[rest.find_or_end(' ')..].trim()
 }
 
-// All that follows the first line, without the white space around it.
+// All that follows the first line, without the white space and filler around it.
 pub spec fn keyword_line(bytes: [u8]) -> [u8] {
-  bytes[(bytes.find_where(byte => byte is '\r' | '\n') else bytes.size)..].trim()
+  bytes[(bytes.find_where(byte => byte is '\r' | '\n') else bytes.size)..].trim_chars(wordless)
 }
+
+// The claims' own list, so that a slip in the code's can't change them too.
+const wordless = ascii_set(" \t\u{c}\r\n\u{0}\u{16}\u{7f}")
 
 // Where the parts of a header start or end.
 pub spec data Layout {
@@ -268,6 +271,7 @@ pub spec data Layout {
   information_end: Int,
   keywords: Int,
   keywords_end: Int,
+  padding: Int,
 }
 
 // A header as README.md and NOTES.md describe it, in words that owe nothing to `parse`.
@@ -299,11 +303,12 @@ spec fn has_standard_fields(bytes: [u8], at: Layout) -> Bool {
 spec fn has_two_lines(bytes: [u8], at: Layout) -> Bool {
   has_information = at.information < at.information_end
   is_line(bytes, at.information, at.information_end, at.keywords)
-    and is_line(bytes, at.keywords, at.keywords_end, bytes.size)
+    and is_line(bytes, at.keywords, at.keywords_end, at.padding)
+    and (every i in at.padding..bytes.size { wordless.has(bytes[i]) })
     and (if has_information { bytes[at.information] == ' ' })
     // A lone CR can't always be told from the blank line after it (NOTES.md).
     and (bytes[at.keywords - 1] == '\n'
-      or (any i in at.keywords..at.keywords_end { not bytes[i].is_space() })
+      or (any i in at.keywords..at.keywords_end { not wordless.has(bytes[i]) })
       or (not has_information and bytes[at.keywords_end] == '\r'))
 }
 

@@ -94,6 +94,9 @@ table Padding | text: Str {
   missing     | ""
   space       | " "
   mixed       | "\t\u{c} "
+  nul         | "\u{0}"
+  syn         | "\u{16}\u{16}"
+  del         | " \u{7f} "
 }
 
 // What follows the word count.
@@ -131,7 +134,8 @@ fn expect_read_as_sent(information: Information, lines: Lines, ending: Ending) {
     sent.add("{line.before.text}{line.words()}{line.after.text}{ending.text}")
   }
 
-  header = parse(sent)
+  before_stx = each(Padding.all)
+  header = parse(sent + before_stx.text)
   expect header?.keywords == keywords_sent(information, lines, ending)
   if header is some(read) { expect read.information == information.words }
 }
