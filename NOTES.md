@@ -40,6 +40,9 @@
   information, where keywords could hide, and otherwise has a blank keyword line.
 - Words after two or more CRs are on a third line if the header has no LF at all, so the story is set
   aside. If it has an LF, the CRs are one teleprinter's line end, and the words are the keywords.
+- From the end of a header's first line to its STX, NUL, SYN and DEL count as white space. They're
+  dropped from the keywords' ends, are kept inside them, and alone are neither keywords nor a third
+  line. They don't stand for the spaces in a header's shape, or in or before a stamp.
 - A story is never set aside for its word count, which is an estimate, or for a skipped number.
 - An agency's own header is letters and then 2 or more digits, and then, each after a space, one
   letter or digit, letters, and digits.

@@ -53,7 +53,8 @@ that a fragment has no number, so a feed whose fragments were all replaced exits
 
 The header has a source (1 to 3 letters), a message number (3 or 4 digits), a priority (1 to 6,
 where 1 is the most urgent), a category (1 to 3 letters) and a word count (1 to 4 digits). The
-keyword line may be blank. The trailer's time stamp, or just its zone, may be missing.
+keyword line may be blank. The trailer's time stamp, or just its zone, may be missing. After the
+header's first line, NUL, SYN and DEL count as white space, so they're only kept inside the keywords.
 
 Left out: agency variations, such as other priority codes, other field sizes, and extra or missing
 header lines (such messages are set aside, but see Limits); the meanings of category codes;
@@ -144,7 +145,6 @@ And these aren't noticed:
   well-formed message.
 - A header with an extra line that also loses a line break is read as two lines, with wrong keywords.
   So is one with a blank keyword line and an LF only after its third line, as in `\r\rBy Jane Doe\r\n`.
-  A NUL or a SYN before the STX counts as such a line.
 - If a text ends with a time stamp of its own, has no trailer and lost its ETX, that stamp is written
   as the trailer, unless a digit stands just before it. So "Exports 120000 May 26" becomes "Exports ",
   and "Exports 3.120000 May 26" becomes "Exports 3.".
@@ -237,13 +237,14 @@ Proved of how any feed is split into pieces:
   followed by an SOH, or has no more than a time stamp for its trailer.
 - **Intact stories come through,** with all their fields and text, whatever surrounds them, apart from
   the three kinds that Limits says are set aside. Intact means all four control characters, a trailer
-  of up to 50 bytes, and a header as described above, whose lines end with CR, LF or CR LF. If the
-  keyword line is blank, the line before it has to end with LF or CR LF. A lone CR will do there only
-  if there's no optional information, and the blank line is just a CR or a CR LF.
+  of up to 50 bytes, and a header as described above, whose lines end with CR, LF or CR LF, with
+  any filler before its STX. If the keyword line is blank or has only filler, the line before it has to
+  end with LF or CR LF. A lone CR will do there only if there's no optional information, and the blank
+  line ends with CR or CR LF.
 - **Its own fields.** A story's source, number, priority, category, word count and optional
   information come from its own first line. Its keywords are what lies between that line and its STX.
-  The information and the keywords lose only the white space at their ends, and are decoded from UTF-8
-  or Latin-1.
+  The information loses only the white space at its ends, and the keywords lose just that and any NUL,
+  SYN or DEL there. Both are read as Characters says.
 - **Every byte is accounted for.** Each is in exactly one story, fragment, run of filler or gap of
   signals. Only the seven filler characters are taken for filler.
 - **Signals are passed over.** A gap that has a carrier's signals, as described above, is taken for

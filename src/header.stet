@@ -7,6 +7,9 @@
 // the keywords.
 import ./wire { line_ends }
 
+// After the first line, filler counts as white space.
+const blanks = ascii_set_where(byte => byte.is_space() or wire.filler.has(byte))
+
 pub type Priority = Int where 1 <= it <= 6  // 1 is the most urgent.
 
 pub data Header {
@@ -174,14 +177,14 @@ pub fn parse(bytes: [u8]) -> Header? {
   line_end = try bytes.find_in(line_ends)
   first_line = bytes[..line_end]
   rest = bytes[line_end..]
-  keywords = rest.trim()
+  keywords = rest.trim_chars(blanks)
   if keywords.find_in(line_ends) is not none { return none }
 
   ends = try field_ends(first_line, 0)
   information = first_line[ends.word_count..]
   if not (information.is_empty() or information.starts_with(" ")) { return none }
 
-  space = rest[..rest.size - rest.trim_start().size]
+  space = rest[..rest.size - rest.trim_start_chars(blanks).size]
   if keywords.is_empty() {
     if not is_blank_keyword_line(space, information) { return none }
   } else if ends_two_lines(space) or (has_two_crs(space) and not bytes.has('\n')) {
