@@ -568,3 +568,34 @@ test "filler is dropped from the keywords' ends, and kept inside them" with scen
       + rest,
   ])
 }
+
+test "white space after the word count isn't optional information" with scenarios {
+  headers = [
+    "a001 1 pol 3 \r\r",
+    "a002 1 pol 3  \t\r\r\n",
+    "a003 1 pol 3 lead\r\r",
+    "a004 1 pol 3 \r\n",
+  ]
+  rest = `"priority":1,"category":"pol","keywords":"","word_count":3,"information":"",`
+    + `"trailer":"071045 GMT jan 91","lost":[],"text":"Text."}`
+
+  expect_json(headers.map(header => with_header(header)).join(""), 1, [
+    `{"offset":0,"length":41,"source":"a","number":"001",` + rest,
+    `{"offset":41,"length":44,"source":"a","number":"002",` + rest,
+  ])
+}
+
+test "--missing asks for a cut figure and a third line, but for no sound header" with scenarios {
+  feed = [
+    "<a001 3 pol 1\r\nK\r\n[Exports 3120000 May 26>",
+    with_header("a002 1 pol 3 \r\r"),
+    with_header("a003 3 pol 1\r\rBy Jane Doe\r"),
+    with_header("a004 3 pol 1\r\nBonn\r\n\u{0}"),
+  ]
+
+  expect_missing("", feed, 1, """
+    a001 (round 1): damaged, priority 3, pol, offset 0
+    a003 (round 1): damaged, priority 3, pol, offset 83
+
+    """)
+}
