@@ -304,15 +304,15 @@ spec fn has_standard_fields(bytes: [u8], at: Layout) -> Bool {
 }
 
 spec fn has_two_lines(bytes: [u8], at: Layout) -> Bool {
-  has_information = at.information < at.information_end
   is_line(bytes, at.information, at.information_end, at.keywords)
     and is_line(bytes, at.keywords, at.keywords_end, at.padding)
     and (every i in at.padding..bytes.size { wordless.has(bytes[i]) })
-    and (if has_information { bytes[at.information] == ' ' })
+    and (if at.information < at.information_end { bytes[at.information] == ' ' })
     // A lone CR can't always be told from the blank line after it (NOTES.md).
     and (bytes[at.keywords - 1] == '\n'
       or (any i in at.keywords..at.keywords_end { not wordless.has(bytes[i]) })
-      or (not has_information and bytes[at.keywords_end] == '\r'))
+      or (bytes[at.keywords_end] == '\r'
+        and every i in at.information..at.information_end { bytes[i].is_space() }))
 }
 
 // The bytes in start..end are on one line, and those in end..next are CR, LF or both.

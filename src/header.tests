@@ -100,10 +100,13 @@ table Padding | text: Str {
 }
 
 // What follows the word count.
-table Information | text: Str | words: Str {
-  missing         | ""        | ""
-  lead            | " lead"   | "lead"
-  padded_lead     | "  lead " | "lead"
+table Information | text: Str   | words: Str {
+  missing         | ""          | ""
+  space           | " "         | ""
+  spaces          | "  \t\u{c}" | ""
+  filler          | " \u{0}"    | "\u{0}"
+  lead            | " lead"     | "lead"
+  padded_lead     | "  lead "   | "lead"
 }
 
 data Line { before: Padding, has_words: Bool, inside: Padding, after: Padding }
