@@ -37,7 +37,8 @@
 - A header's line may end with CR, LF or both. If the first line lost both, the story is set aside.
 - Two CRs with no keywords after them may end the first line and a blank one, or be a teleprinter's
   CR CR LF after keywords that ran into the first line. The story is set aside if it has optional
-  information, where keywords could hide, and otherwise has a blank keyword line.
+  information, where keywords could hide, and otherwise has a blank keyword line. A space after
+  the word count, with only white space after it on that line, isn't optional information.
 - Words after two or more CRs are on a third line if the header has no LF at all, so the story is set
   aside. If it has an LF, the CRs are one teleprinter's line end, and the words are the keywords.
 - From the end of a header's first line to its STX, NUL, SYN and DEL count as white space. They're

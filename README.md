@@ -152,7 +152,7 @@ And these aren't noticed:
   as in "ZÃ¼rich cafÃ". Rare Latin-1 is read as UTF-8, if it's valid as that or meets the rule by
   chance, as with "É" before a no-break space and no other accent.
 - Keywords of 1 to 3 digits are read as part of the word count if they ran into it, and a teleprinter's
-  CR CR LF follows.
+  CR CR LF follows, even after spaces.
 
 ## What to ask for again
 
@@ -239,8 +239,8 @@ Proved of how any feed is split into pieces:
   the three kinds that Limits says are set aside. Intact means all four control characters, a trailer
   of up to 50 bytes, and a header as described above, whose lines end with CR, LF or CR LF, with
   any filler before its STX. If the keyword line is blank or has only filler, the line before it has to
-  end with LF or CR LF. A lone CR will do there only if there's no optional information, and the blank
-  line ends with CR or CR LF.
+  end with LF or CR LF. A lone CR will do there only if there's no optional information, which white
+  space alone isn't, and the blank line ends with CR or CR LF.
 - **Its own fields.** A story's source, number, priority, category, word count and optional
   information come from its own first line. Its keywords are what lies between that line and its STX.
   The information loses only the white space at its ends, and the keywords lose just that and any NUL,

@@ -181,8 +181,9 @@ pub fn parse(bytes: [u8]) -> Header? {
   if keywords.find_in(line_ends) is not none { return none }
 
   ends = try field_ends(first_line, 0)
-  information = first_line[ends.word_count..]
-  if not (information.is_empty() or information.starts_with(" ")) { return none }
+  after_fields = first_line[ends.word_count..]
+  if not (after_fields.is_empty() or after_fields.starts_with(" ")) { return none }
+  information = after_fields.trim()
 
   space = rest[..rest.size - rest.trim_start_chars(blanks).size]
   if keywords.is_empty() {
@@ -197,7 +198,7 @@ pub fn parse(bytes: [u8]) -> Header? {
     priority: try Priority.of(try first_line[ends.number + 1].to_digit(10)),
     category: wire.decode(first_line[ends.number + 3..ends.category]),
     word_count: try first_line[ends.category + 1..ends.word_count].parse_digits(10),
-    information: wire.decode(information.trim()),
+    information: wire.decode(information),
     keywords: wire.decode(keywords),
   }
 }
