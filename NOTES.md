@@ -2,11 +2,9 @@
 
 ## Open questions
 
-- Should anything at all after `ZCZC` be passed over as routing? A message that lost its SOH lies in
-  the gap after its `ZCZC`, so it would vanish with no report, against rule 4. So a gap is split and
-  judged as any other if it has a sign of a message: STX, ETX, EOT, or the shape of a standard or an
-  agency's header. The cost is a false report for routing that has such a shape by chance, as in
-  `ZCZC WLA123 p bonn 12`. A time stamp isn't taken for a sign, since a carrier may date its routing.
+- Should NUL, SYN or DEL in a keyword line also stand for a space in the signs of a second message? They
+  count as white space only in reading the keywords. So a stamp straight after a word and a NUL isn't
+  prose, and sets its story aside, and fields with NULs between them don't have a header's shape.
 
 ## Rules that must always hold
 
@@ -34,7 +32,10 @@
 - Filler is NUL, SYN, DEL, space, tab, CR and LF. Anything else between messages is a fragment,
   unless it's a carrier's signals: `NNNN`, or `ZCZC` and its routing, or both in that order, which
   with any filler take up all of a gap.
-- A header's line may end with CR, LF or both. If the first line lost both, the story is set aside.
+- A gap with a sign of a message is never routing, and is split and judged as any other. The signs are
+  STX, ETX, EOT, and the shape of a standard or an agency's header. A time stamp alone isn't one.
+- A header's line may end with CR, with LF, or with CR and then LF. If the first line lost both, the
+  story is set aside.
 - Two CRs with no keywords after them may end the first line and a blank one, or be a teleprinter's
   CR CR LF after keywords that ran into the first line. The story is set aside if it has optional
   information, where keywords could hide, and otherwise has a blank keyword line. A space after
@@ -43,7 +44,7 @@
   aside. If it has an LF, the CRs are one teleprinter's line end, and the words are the keywords.
 - From the end of a header's first line to its STX, NUL, SYN and DEL count as white space. They're
   dropped from the keywords' ends, are kept inside them, and alone are neither keywords nor a third
-  line. They don't stand for the spaces in a header's shape, or in or before a stamp.
+  line.
 - A story is never set aside for its word count, which is an estimate, or for a skipped number.
 - An agency's own header is letters and then 2 or more digits, and then, each after a space, one
   letter or digit, letters, and digits.

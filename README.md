@@ -83,7 +83,8 @@ written by `--damaged` and doesn't affect the exit code, though offsets count it
 text, such as `nnnn` or `NNNN NNNN`, is set aside.
 
 A message that lost its SOH lies in the gap after its `ZCZC`, and mustn't vanish as routing. So a gap
-isn't passed over if it has STX, ETX, EOT, or the shape of a standard or an agency's header.
+isn't passed over if it has STX, ETX, EOT, or the shape of a standard or an agency's header. A time
+stamp alone is no sign of a message.
 
 Inside a message these letters mean nothing special. So if a story lost its EOT, the signals after it
 are part of its trailer.

@@ -316,7 +316,7 @@ spec fn has_two_lines(bytes: [u8], at: Layout) -> Bool {
         and every i in at.information..at.information_end { bytes[i].is_space() }))
 }
 
-// The bytes in start..end are on one line, and those in end..next are CR, LF or both.
+// The bytes in start..end are on one line, and those in end..next are CR, LF or CR LF.
 spec fn is_line(bytes: [u8], start: Int, end: Int, next: Int) -> Bool {
   0 <= start <= end < next <= bytes.size
     and (every i in start..end { bytes[i] is not '\r' | '\n' })

@@ -164,6 +164,12 @@ test "a stamp counts after one that's prose, and in a story that lost its ETX" {
   ) == ["run_on", "run_on", "run_on", "uncertain_end", "uncertain_start", "G: Seven."]
 }
 
+test "filler in a keyword line doesn't make a stamp prose, as a space does" {
+  message = "<a001 2 i 2\r\nUntil 071200 jan 91\r\n[One.]>"
+  expect outcome(message) == ["Until 071200 jan 91: One."]
+  expect outcome(message.replace("Until ", "Until\u{0}")) == ["run_on"]
+}
+
 test "a text may end with a time stamp of its own" {
   expect outcome("<a001 2 i 2\r\nA\r\n[One. 071045 jan 91\r\n]>") == ["A: One. 071045 jan 91"]
 }
