@@ -65,8 +65,9 @@ character sets other than UTF-8 and Latin-1.
 
 Each field, text and fragment is read by itself, in every output. A *stray* byte is one that belongs
 to no valid UTF-8 character. With none, it's UTF-8. If it has more valid characters of two or more
-bytes than it has stray bytes, it's read as UTF-8, with each stray byte as Latin-1. So a text that
-lost its last byte gives "Zürich, Genève, cafÃ". Otherwise, also in a tie, all of it is Latin-1.
+bytes than it has stray bytes, it's read as UTF-8, with each stray byte as Latin-1. So
+`Z\303\274rich, Gen\303\250ve, caf\303` gives "Zürich, Genève, cafÃ". Otherwise, also in a tie, all
+of it is Latin-1.
 
 ### What's passed over
 
@@ -127,8 +128,9 @@ So is a gap whose routing has a header's shape by chance, as in `ZCZC WLA123 p b
 
 A story that lost its ETX is set aside if its text really ended with a digit, as in
 `2-1071045 GMT jan 91`, since that can't be told from a figure such as "3120000 May 26".
-So is a teleprinter's story, whose lines end with CR CR LF, if it has keywords and its header lost
-every LF. Words after two CRs are then taken for a third line.
+
+A teleprinter's story, whose lines end with CR CR LF, is set aside if it has keywords and its header
+lost every LF. Words after two CRs are then taken for a third line.
 
 And these aren't noticed:
 
@@ -146,6 +148,8 @@ And these aren't noticed:
   well-formed message.
 - A header with an extra line that also loses a line break is read as two lines, with wrong keywords.
   So is one with a blank keyword line and an LF only after its third line, as in `\r\rBy Jane Doe\r\n`.
+- Any byte before the STX other than white space, NUL, SYN or DEL counts as a word, even another control
+  character. If the first line lost its line break, that byte is written as the keywords.
 - If a text ends with a time stamp of its own, has no trailer and lost its ETX, that stamp is written
   as the trailer, unless a digit stands just before it. So "Exports 120000 May 26" becomes "Exports ",
   and "Exports 3.120000 May 26" becomes "Exports 3.".
@@ -294,9 +298,11 @@ Only tested:
 The tests compare the splitter with a model of a noisy line, which also sends blank keyword lines,
 nine agency variations, a carrier's signals, and prose that has a stamp or a header's shape. They try
 all 65,536 ways for two neighboring stories to lose their framing and header line breaks, and end a
-capture at each byte of a message. They run the built command on a noisy feed of 20,000 stories, on a
-carrier's day of 2,610, on megabytes of routing, and on a story and a fragment whose information,
-keywords and text are each over 2 MB.
+capture at each byte of a message. They draw headers line by line, with four kinds of line end and with
+filler in every place, and texts from whole and broken UTF-8 characters. They run the built command
+on a noisy feed of 20,000 stories, on a carrier's day of 2,610, on megabytes of routing, on a text with
+a million stray bytes, and on a story and a fragment whose information, keywords and text are each
+over 2 MB.
 
 They also compare `--missing` with a slow model, and run it on a week's noisy feed and on captures of
 about 100 MB with a million rounds, with 280,000 series, and with over a million fragments of one

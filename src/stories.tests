@@ -217,6 +217,7 @@ test "the damage that README.md says goes unnoticed is read as it says" {
   expect outcome("<a001 1 i 1\r\nA\r\n[One.]071045 jan 91????\r\nB\r\nTwo.>") == ["A: One."]
   expect outcome("<a001 1 i 1\r\nABy our staff\r\n[One.]>") == ["ABy our staff: One."]
   expect outcome("<a001 1 i 1\r\rBy our staff\r\n[One.]>") == ["By our staff: One."]
+  expect outcome("<a001 1 i 1 leadBonn\r\n\u{7}[One.]>") == ["\u{7}: One."]
   expect outcome("<a001 1 i 1\r\nA\r\n[Hold until 071200 jan 91>") == ["A: Hold until -ETX"]
   expect outcome("<a001 1 i 1\r\nA\r\n[Exports 3.120000 May 26>") == ["A: Exports 3. -ETX"]
 }
