@@ -131,20 +131,28 @@ fn keywords_sent(information: Information, lines: Lines, ending: Ending) -> Text
   keyword_line.words()
 }
 
-fn expect_read_as_sent(information: Information, lines: Lines, ending: Ending) {
+fn expect_read_as_sent(
+  information: Information,
+  lines: Lines,
+  ending: Ending,
+  before_stx: Padding,
+) {
   var sent = "a001 3 pol 1{information.text}{ending.text}"
   for line in lines {
     sent.add("{line.before.text}{line.words()}{line.after.text}{ending.text}")
   }
 
-  before_stx = each(Padding.all)
   header = parse(sent + before_stx.text)
   expect header?.keywords == keywords_sent(information, lines, ending)
   if header is some(read) { expect read.information == information.words }
 }
 
-test "however its lines end, a header's keywords are the words on its second line" (lines: Lines) {
-  expect_read_as_sent(each(Information.all), lines, each(Ending.all))
+test "however its lines end, a header's keywords are the words on its second line" (
+  information: Information,
+  lines: Lines,
+  before_stx: Padding,
+) {
+  for ending in Ending.all { expect_read_as_sent(information, lines, ending, before_stx) }
 }
 
 test "words on any of up to three more lines are read as they were sent" {
@@ -153,5 +161,5 @@ test "words on any of up to three more lines are read as they were sent" {
     Line { before: padding, has_words: each(false, true), inside: padding, after: padding }
   })
 
-  expect_read_as_sent(each(Information.all), lines, each(Ending.all))
+  expect_read_as_sent(each(Information.all), lines, each(Ending.all), each(Padding.all))
 }
