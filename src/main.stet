@@ -85,7 +85,8 @@ fn report_fragment(stream: [u8], span: stories.Span, damage: stories.Damage) {
   io.print_error("wiresplit: set aside {listing.damage_summary(stream, span, damage)}")
 }
 
-fn main() -> u8 {
+// This is pub for the tests in end_to_end/.
+pub fn main() -> u8 {
   options = cli.read<Options>("wiresplit") catch e { return cli.report(e) }
   stream = io.reader_or_stdin(options.file?.path()).read_all() catch e {
     return io.report(2, "wiresplit: {e}")

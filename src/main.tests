@@ -1,7 +1,8 @@
 // These tests run the real main on a simulated machine.
 import json
 import server/scenarios { CommandResult, run_command, start_command, write_file }
-import ./samples { budget, encoded, storm }
+import ./end_to_end/command { with_tool }
+import ./samples { budget, carried, encoded, fragment, message, storm, story }
 
 const budget_entry = """
   Story byn0178 (offset 0, 58 bytes)
@@ -15,8 +16,6 @@ const budget_entry = """
 
 
   """
-
-fn with_tool(scene: fn()) { scenarios.run(main, autostart: false, scene) }
 
 test "a feed is read from a file or from standard input" with scenarios {
   with_tool(() => {
@@ -202,158 +201,11 @@ test "a reader that goes away ends the tool with 141" with scenarios {
   })
 }
 
-// A message with these first fields. It's a story, or a fragment if it has no STX.
-fn story(fields: Str) -> Text { "<{fields} 1\r\nK\r\n[Text.]071045 GMT jan 91>" }
-fn fragment(fields: Str) -> Text { story(fields).replace("[", "") }
-
-// A story for each of these message numbers.
-fn stories_numbered(numbers: Str) -> Text {
-  numbers.words().map(number => story("{number} 3 pol")).join("")
-}
-
-// Whatever is listed, standard error has to be as it is without --missing.
-fn expect_missing(options: Str, messages: [Text], exit_code: u8, stdout: Str) {
-  input = encoded(messages.join(""))
-  with_tool(() => {
-    stderr = run_command("", input: input).stderr
-    expect run_command("--missing {options}", input: input)
-      == CommandResult { exit_code, stdout, stderr }
-  })
-}
-
-test "--missing lists what wasn't seen and what's damaged, round by round" with scenarios {
-  feed = [
-    story("byn0178 3 pol"),
-    fragment("byn0182 1 pol"),
-    stories_numbered("byn0183 byn0001 byn0003"),
-  ]
-
-  expect_missing("", feed, 1, """
-    byn0179-byn0181 (round 1): not seen
-    byn0182 (round 1): damaged, priority 1, pol, offset 46
-    byn0002 (round 2): not seen
-
-    """)
-}
-
-test "--missing --json keeps each series apart, and counts recovered stories" with scenarios {
-  feed = [
-    stories_numbered("byn0178 a007 A008 a0008"),
-    fragment("byn0182 1 pol"),
-    story("a009 3 pol").replace("]", ""),
-    story("a004 3 pol"),
-    story("byn0180 3 pol").replace("<", ""),
-  ]
-
-  lines = [
-    `{"source":"byn","round":1,"first":"0179","last":"0179","status":"not_seen"}`,
-    `{"source":"byn","round":1,"first":"0181","last":"0181","status":"not_seen"}`,
-    `{"source":"byn","round":1,"first":"0182","last":"0182","status":"damaged",`
-      + `"priority":1,"category":"pol","offset":176}`,
-    `{"source":"a","round":1,"first":"005","last":"006","status":"not_seen"}`,
-    `{"source":"a","round":1,"first":"008","last":"008","status":"not_seen"}`,
-  ]
-
-  expect_missing("--json", feed, 1, lines.join("\n") + "\n")
-}
-
-test "--missing reports replaced fragments, but lists nothing and exits with 0" with scenarios {
-  feed = [
-    story("a001 3 pol"),
-    fragment("a002 3 pol"),
-    story("a004 3 pol"),
-    story("a002 3 pol").replace("]", ""),
-    story("a003 3 pol"),
-    fragment("a001 3 pol"),
-  ]
-
-  expect_missing("", feed, 0, "")
-}
-
-test "--missing gives the first fragment that no story matches" with scenarios {
-  feed = [
-    fragment("a010 3 pol"),
-    fragment("a010 2 eco"),
-    fragment("a010 1 pol"),
-    story("a010 3 pol"),
-    fragment("a011 7 pol"),
-    fragment("a012 3 POL"),
-    story("a012 3 pol"),
-    fragment("a013 3 pol").replace("<", ""),
-    story("a014 3 pol"),
-  ]
-
-  expect_missing("", feed, 1, """
-    a010 (round 1): damaged, priority 2, eco, offset 42
-    a011 (round 1): damaged, priority 7, pol, offset 169
-    a012 (round 1): damaged, priority 3, POL, offset 211
-    a013 (round 1): not seen
-
-    """)
-}
-
-test "--missing follows a series whose digits run out" with scenarios {
-  feed = [
-    story("a995 3 pol"),
-    fragment("a996 3 pol"),
-    stories_numbered("a002 a996 a998 a003 b9980 b0000 b0001 c979 c001"),
-  ]
-
-  expect_missing("", feed, 1, """
-    a997 (round 1): not seen
-    a999 (round 1): not seen
-    a001 (round 2): not seen
-    b9981-b9999 (round 1): not seen
-
-    """)
-}
-
-test "--missing places the numbers at the edge of each rule" with scenarios {
-  feed = [stories_numbered("a121 a020 b120 b020 c122 c021 d300 d001 d200 d199")]
-  expect_missing("", feed, 1, """
-    a001-a019 (round 2): not seen
-    b021-b119 (round 1): not seen
-    c022-c121 (round 1): not seen
-    d201-d299 (round 1): not seen
-    d002-d198 (round 2): not seen
-
-    """)
-}
-
-test "--missing keeps to its rules where README.md says that they mislead" with scenarios {
-  feed = [stories_numbered("a300 a001 a250 b300 b005 b301 c300 c001 c150")]
-  expect_missing("", feed, 1, """
-    a251-a299 (round 1): not seen
-    b001-b004 (round 2): not seen
-    c002-c149 (round 2): not seen
-
-    """)
-}
-
-test "--missing exits with 1 for a fragment that has no number, but not for filler" with scenarios {
-  intact = stories_numbered("a001 a002")
-  (rest, exit_code) = each((fragment("a003 3 pol").replace("<", ""), u8(1)), ("\r\n", u8(0)))
-  expect_missing("--json", [intact, rest], exit_code, "")
-}
-
-test "--missing lists nothing for an empty feed" with scenarios { expect_missing("", [], 0, "") }
-
-test "--missing with --damaged is a wrong option" with scenarios {
-  with_tool(() => {
-    refused = run_command("--missing --damaged", input: encoded(fragment("a001 3 pol")))
-    expect refused.exit_code == 2 and refused.stdout == ""
-    expect refused.stderr.contains("--missing and --damaged can't be used together")
-  })
-}
-
 // The listing's entry for a story that `story` made.
 fn listed_story(number: Str, offset: Int) -> Text {
   "Story {number} (offset {offset}, 43 bytes)\nPriority: 3\nCategory: pol\nKeywords: K\n"
     + "Words:    1\nTrailer:  071045 GMT jan 91\n\n    Text.\n\n"
 }
-
-// A message as a carrier delivers it.
-fn carried(message: Str) -> Text { "ZCZC WLA123\r\n{message}\r\nNNNN\r\n" }
 
 test "signals aren't reported, but offsets count them" with scenarios {
   feed = carried(story("a001 3 pol")) + carried(story("a002 3 pol"))
@@ -423,11 +275,6 @@ test "only the damaged message among signals is reported" with scenarios {
   })
 }
 
-test "--missing exits with 1 for a last message that lost its SOH after ZCZC" with scenarios {
-  feed = [carried(story("a001 3 pol")), carried(story("a002 3 pol").replace("<", ""))]
-  expect_missing("", feed, 1, "")
-}
-
 test "the signals' letters mean nothing in a header, a text or a trailer" with scenarios {
   feed = "ZCZC WLA123\r\n<a001 3 pol 1\r\nZCZC\r\n"
     + "[Telexes began with\r\nZCZC\r\nand ended with\r\nNNNN\r\n]071045 GMT jan 91\r\nNNNN\r\n"
@@ -447,9 +294,6 @@ test "the signals' letters mean nothing in a header, a text or a trailer" with s
     }
   })
 }
-
-// A whole message with this header.
-fn with_header(header: Str) -> Text { "<{header}[Text.]071045 GMT jan 91>" }
 
 fn expect_json(feed: Str, exit_code: u8, lines: [Text]) {
   with_tool(() => {
@@ -537,7 +381,7 @@ test "in a header with no LF, words after two CRs are on a third line" with scen
     "a005 3 pol 1\r\r\nK\r\r\n",
   ]
 
-  expect_set_aside(headers.map(header => with_header(header)), "bad_header", [0, 52])
+  expect_set_aside(headers.map(header => message(header)), "bad_header", [0, 52])
 }
 
 test "filler doesn't hide a lost line break or a third line" with scenarios {
@@ -547,13 +391,13 @@ test "filler doesn't hide a lost line break or a third line" with scenarios {
     "a003 3 pol 1\r\u{0}\rBy Jane Doe\r",
   ]
 
-  expect_set_aside(headers.map(header => with_header(header)), "bad_header", [0, 50, 106])
+  expect_set_aside(headers.map(header => message(header)), "bad_header", [0, 50, 106])
 }
 
 test "filler is dropped from the keywords' ends, and kept inside them" with scenarios {
-  feed = with_header("a001 3 pol 1 lead\r\nBonn\r\n\u{0}")
-    + with_header("a002 3 pol 1\r\n\u{0}\u{0}Bonn\u{0}Budget\u{7f}\r\n\u{16}\u{16}")
-    + with_header("a003 3 pol 1 lead\r\n\u{0}\r\n\u{0}")
+  feed = message("a001 3 pol 1 lead\r\nBonn\r\n\u{0}")
+    + message("a002 3 pol 1\r\n\u{0}\u{0}Bonn\u{0}Budget\u{7f}\r\n\u{16}\u{16}")
+    + message("a003 3 pol 1 lead\r\n\u{0}\r\n\u{0}")
 
   rest = `"trailer":"071045 GMT jan 91","lost":[],"text":"Text."}`
   expect_json(feed, 0, [
@@ -579,23 +423,8 @@ test "white space after the word count isn't optional information" with scenario
   rest = `"priority":1,"category":"pol","keywords":"","word_count":3,"information":"",`
     + `"trailer":"071045 GMT jan 91","lost":[],"text":"Text."}`
 
-  expect_json(headers.map(header => with_header(header)).join(""), 1, [
+  expect_json(headers.map(header => message(header)).join(""), 1, [
     `{"offset":0,"length":41,"source":"a","number":"001",` + rest,
     `{"offset":41,"length":44,"source":"a","number":"002",` + rest,
   ])
-}
-
-test "--missing asks for a cut figure and a third line, but for no sound header" with scenarios {
-  feed = [
-    "<a001 3 pol 1\r\nK\r\n[Exports 3120000 May 26>",
-    with_header("a002 1 pol 3 \r\r"),
-    with_header("a003 3 pol 1\r\rBy Jane Doe\r"),
-    with_header("a004 3 pol 1\r\nBonn\r\n\u{0}"),
-  ]
-
-  expect_missing("", feed, 1, """
-    a001 (round 1): damaged, priority 3, pol, offset 0
-    a003 (round 1): damaged, priority 3, pol, offset 83
-
-    """)
 }

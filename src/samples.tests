@@ -12,3 +12,19 @@ pub fn encoded(feed: Str) -> List<u8> {
     else => byte
   })
 }
+
+// A message that has all four control characters.
+pub fn message(header: Str, text: Str = "Text.", trailer: Str = "071045 GMT jan 91") -> Text {
+  "<{header}[{text}]{trailer}>"
+}
+
+// A message whose header begins with these fields, as in "a001 3 pol", and is sound after them.
+pub fn story(fields: Str, text: Str = "Text.", trailer: Str = "071045 GMT jan 91") -> Text {
+  message("{fields} 1\r\nK\r\n", text, trailer)
+}
+
+// The same without its STX, so that it's set aside.
+pub fn fragment(fields: Str) -> Text { story(fields).replace("[", "") }
+
+// A message as a carrier delivers it.
+pub fn carried(sent: Str) -> Text { "ZCZC WLA123\r\n{sent}\r\nNNNN\r\n" }
