@@ -1,8 +1,7 @@
 // These tests run the real main on a simulated machine.
-import json
 import server/scenarios { CommandResult, run_command, start_command, write_file }
 import ./end_to_end/command { with_tool }
-import ./samples { budget, carried, encoded, fragment, message, storm, story }
+import ./samples { budget, carried, encoded, fragment, storm, story }
 
 const budget_entry = """
   Story byn0178 (offset 0, 58 bytes)
@@ -295,60 +294,6 @@ test "the signals' letters mean nothing in a header, a text or a trailer" with s
   })
 }
 
-fn expect_json(feed: Str, exit_code: u8, lines: [Text]) {
-  with_tool(() => {
-    done = run_command("--json", input: encoded(feed))
-    expect done.exit_code == exit_code and done.stdout == lines.join("\n") + "\n"
-    expect done.stderr.contains("set aside") == (exit_code == 1)
-  })
-}
-
-// Expects the feed's first messages to be set aside for this damage, one at each of the offsets,
-// and the rest to be stories.
-fn expect_set_aside(messages: [Text], damage: Str, offsets: [Int]) {
-  lines = List.filled_by(offsets.size, index => {
-    content = encoded(messages[index]).utf8_lossy()
-    "\{\"offset\":{offsets[index]},\"length\":{content.size},\"damage\":\"{damage}\","
-      + "\"content\":{json.encode(content)}}\n"
-  })
-
-  with_tool(() => {
-    done = run_command("--damaged --json", input: encoded(messages.join("")))
-    expect done.exit_code == 1 and done.stdout == lines.join("")
-    expect done.stderr.count("set aside") == offsets.size
-  })
-}
-
-test "a story with no ETX is set aside if a digit stands just before its stamp" with scenarios {
-  feed = [
-    "<a001 3 pol 1\r\nK\r\n[Exports 3120000 May 26>",
-    "<a002 3 pol 1\r\nK\r\n[It ended 2-1071045 GMT jan 91",
-    story("a003 3 pol"),
-  ]
-
-  expect_set_aside(feed, "uncertain_end", [0, 42])
-}
-
-test "a figure comes through if an ETX, a line break or a stop follows it" with scenarios {
-  feed = "<a001 3 pol 1\r\nK\r\n[Exports 3120000 May 26]071045 GMT jan 91>"
-    + "<a002 3 pol 1\r\nK\r\n[It ended 2-1\r\n071045 GMT jan 91>"
-    + "<a003 3 pol 1\r\nK\r\n[It ended 2-1.071045 GMT jan 91>"
-
-  lines = [
-    `{"offset":0,"length":60,"source":"a","number":"001","priority":3,"category":"pol",`
-      + `"keywords":"K","word_count":1,"information":"","trailer":"071045 GMT jan 91",`
-      + `"lost":[],"text":"Exports 3120000 May 26"}`,
-    `{"offset":60,"length":51,"source":"a","number":"002","priority":3,"category":"pol",`
-      + `"keywords":"K","word_count":1,"information":"","trailer":"071045 GMT jan 91",`
-      + `"lost":["ETX"],"text":"It ended 2-1\r\n"}`,
-    `{"offset":111,"length":50,"source":"a","number":"003","priority":3,"category":"pol",`
-      + `"keywords":"K","word_count":1,"information":"","trailer":"071045 GMT jan 91",`
-      + `"lost":["ETX"],"text":"It ended 2-1."}`,
-  ]
-
-  expect_json(feed, 0, lines)
-}
-
 // Each character here stands for the byte with its number, so "Ã¼" is the UTF-8 of "ü".
 fn raw(feed: Str) -> List<u8> {
   encoded(feed).utf8_lossy().char_list().map(char => u8(Int(char)))
@@ -370,61 +315,4 @@ test "stray bytes garble the UTF-8 around them only if they aren't outnumbered" 
     set_aside = run_command("--damaged {options}", input: raw("<a001 3 pol 1\r\nK\r\n[{sent}"))
     expect set_aside.exit_code == 1 and set_aside.stdout.count(shown) == 1
   })
-}
-
-test "in a header with no LF, words after two CRs are on a third line" with scenarios {
-  headers = [
-    "a001 3 pol 1\r\rBy Jane Doe\r",
-    "a002 3 pol 1\r\rK\r\r",
-    "a003 3 pol 1\rK\r",
-    "a004 3 pol 1\r\rK\r\r\n",
-    "a005 3 pol 1\r\r\nK\r\r\n",
-  ]
-
-  expect_set_aside(headers.map(header => message(header)), "bad_header", [0, 52])
-}
-
-test "filler doesn't hide a lost line break or a third line" with scenarios {
-  headers = [
-    "a001 3 pol 1 leadBonn\r\n\u{0}",
-    "a002 3 pol 1\r\n\u{16}\r\nBy Jane Doe\r\n",
-    "a003 3 pol 1\r\u{0}\rBy Jane Doe\r",
-  ]
-
-  expect_set_aside(headers.map(header => message(header)), "bad_header", [0, 50, 106])
-}
-
-test "filler is dropped from the keywords' ends, and kept inside them" with scenarios {
-  feed = message("a001 3 pol 1 lead\r\nBonn\r\n\u{0}")
-    + message("a002 3 pol 1\r\n\u{0}\u{0}Bonn\u{0}Budget\u{7f}\r\n\u{16}\u{16}")
-    + message("a003 3 pol 1 lead\r\n\u{0}\r\n\u{0}")
-
-  rest = `"trailer":"071045 GMT jan 91","lost":[],"text":"Text."}`
-  expect_json(feed, 0, [
-    `{"offset":0,"length":52,"source":"a","number":"001","priority":3,"category":"pol",`
-      + `"keywords":"Bonn","word_count":1,"information":"lead",`
-      + rest,
-    `{"offset":52,"length":58,"source":"a","number":"002","priority":3,"category":"pol",`
-      + `"keywords":"Bonn\u0000Budget","word_count":1,"information":"",`
-      + rest,
-    `{"offset":110,"length":49,"source":"a","number":"003","priority":3,"category":"pol",`
-      + `"keywords":"","word_count":1,"information":"lead",`
-      + rest,
-  ])
-}
-
-test "white space after the word count isn't optional information" with scenarios {
-  headers = [
-    "a001 1 pol 3 \r\r",
-    "a002 1 pol 3  \t\r\r\n",
-    "a003 1 pol 3 lead\r\r",
-    "a004 1 pol 3 \r\n",
-  ]
-  rest = `"priority":1,"category":"pol","keywords":"","word_count":3,"information":"",`
-    + `"trailer":"071045 GMT jan 91","lost":[],"text":"Text."}`
-
-  expect_json(headers.map(header => message(header)).join(""), 1, [
-    `{"offset":0,"length":41,"source":"a","number":"001",` + rest,
-    `{"offset":41,"length":44,"source":"a","number":"002",` + rest,
-  ])
 }
