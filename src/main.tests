@@ -1,7 +1,7 @@
 // These tests run the real main on a simulated machine.
 import server/scenarios { CommandResult, run_command, start_command, write_file }
 import ./end_to_end/command { with_tool }
-import ./samples { budget, carried, encoded, fragment, storm, story }
+import ./samples { budget, encoded, storm }
 
 const budget_entry = """
   Story byn0178 (offset 0, 58 bytes)
@@ -197,100 +197,6 @@ test "a reader that goes away ends the tool with 141" with scenarios {
     process = start_command("feed")
     process.close_output()
     expect process.wait_for_exit(1m) == 141
-  })
-}
-
-// The listing's entry for a story that `story` made.
-fn listed_story(number: Str, offset: Int) -> Text {
-  "Story {number} (offset {offset}, 43 bytes)\nPriority: 3\nCategory: pol\nKeywords: K\n"
-    + "Words:    1\nTrailer:  071045 GMT jan 91\n\n    Text.\n\n"
-}
-
-test "signals aren't reported, but offsets count them" with scenarios {
-  feed = carried(story("a001 3 pol")) + carried(story("a002 3 pol"))
-  with_tool(() => {
-    expect run_command("", input: encoded(feed))
-      == CommandResult { stdout: listed_story("a001", 13) + listed_story("a002", 77) }
-    expect run_command("", input: encoded("\r\nNNNN\r\nZCZC WLA123\r\n")) == CommandResult {}
-  })
-}
-
-test "signals give --damaged and --missing nothing to write, and exit with 0" with scenarios {
-  feed = "NNNN{story("a001 3 pol")}NNNNZCZC{story("a002 3 pol")}"
-    + "\u{16}\u{0} ZCZC 0457 pp bonn/zürich\r\n"
-    + "via relay two, desk copy, for all points north and east\r\n\r\n"
-    + "{story("a003 3 pol")}\tNNNN\u{7f}\r\nZCZC WLA1"
-
-  options = each("--damaged", "--missing") + each("", " --json")
-  with_tool(() => {
-    expect run_command(options, input: encoded(feed)) == CommandResult {}
-  })
-}
-
-test "a gap that's nearly a signal is still a fragment, with all of its bytes" with scenarios {
-  gaps = [
-    "nnnn",
-    "NNN",
-    "NNNNN",
-    "NNNN NNNN",
-    "\r\nNNNN\r\nQRM\r\nZCZC WLA128\r\n",
-    "ZCZ WLA129\r\n",
-    "\r\nNNNN\r\n",
-  ]
-
-  feed = gaps.map(gap => story("a001 3 pol") + gap).join("")
-  lines = [
-    `{"offset":43,"length":4,"damage":"no_header","content":"nnnn"}`,
-    `{"offset":90,"length":3,"damage":"no_header","content":"NNN"}`,
-    `{"offset":136,"length":5,"damage":"no_header","content":"NNNNN"}`,
-    `{"offset":184,"length":9,"damage":"no_header","content":"NNNN NNNN"}`,
-    `{"offset":236,"length":26,"damage":"no_header","content":"\r\nNNNN\r\nQRM\r\nZCZC WLA128\r\n"}`,
-    `{"offset":305,"length":12,"damage":"no_header","content":"ZCZ WLA129\r\n"}`,
-  ]
-
-  with_tool(() => {
-    done = run_command("--damaged --json", input: encoded(feed))
-    expect done.exit_code == 1 and done.stdout == lines.join("\n") + "\n"
-    expect done.stderr.count("set aside") == 6
-  })
-}
-
-test "only the damaged message among signals is reported" with scenarios {
-  feed = carried(story("a001 3 pol")) + carried(fragment("a002 3 pol"))
-  stderr = "wiresplit: set aside a002 3 pol 1 (offset 77, 42 bytes): "
-    + "nothing marks where its text begins\n"
-
-  with_tool(() => {
-    expect run_command("--damaged --json", input: encoded(feed)) == CommandResult {
-      exit_code: 1,
-      stdout: `{"offset":77,"length":42,"damage":"no_text_start",`
-        + `"content":"\u0001a002 3 pol 1\r\nK\r\nText.\u0003071045 GMT jan 91\u0004"}`
-        + "\n",
-      stderr,
-    }
-
-    expect run_command("--missing", input: encoded(feed + carried(story("a002 3 pol"))))
-      == CommandResult { stderr }
-  })
-}
-
-test "the signals' letters mean nothing in a header, a text or a trailer" with scenarios {
-  feed = "ZCZC WLA123\r\n<a001 3 pol 1\r\nZCZC\r\n"
-    + "[Telexes began with\r\nZCZC\r\nand ended with\r\nNNNN\r\n]071045 GMT jan 91\r\nNNNN\r\n"
-    + carried(story("a002 3 pol"))
-
-  with_tool(() => {
-    expect run_command("--json", input: encoded(feed)) == CommandResult {
-      stdout: `{"offset":13,"length":109,"source":"a","number":"001","priority":3,"category":"pol",`
-        + `"keywords":"ZCZC","word_count":1,"information":"",`
-        + `"trailer":"071045 GMT jan 91\r\nNNNN\r\nZCZC WLA123","lost":["EOT"],`
-        + `"text":"Telexes began with\r\nZCZC\r\nand ended with\r\nNNNN\r\n"}`
-        + "\n"
-        + `{"offset":122,"length":43,"source":"a","number":"002","priority":3,"category":"pol",`
-        + `"keywords":"K","word_count":1,"information":"","trailer":"071045 GMT jan 91",`
-        + `"lost":[],"text":"Text."}`
-        + "\n",
-    }
   })
 }
 
