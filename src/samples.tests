@@ -3,6 +3,20 @@
 pub const budget = "<byn0178 2 pol 195\r\nBonn\r\n[It passed.\r\n]071045 GMT jan 91>"
 pub const storm = "<ap179 1 i 4 urgent\r\nStorm\r\n[It blew.]071046 jan 91>"
 
+// The listing of a feed that has just `budget`.
+pub const budget_entry = """
+  Story byn0178 (offset 0, 58 bytes)
+  Priority: 2
+  Category: pol
+  Keywords: Bonn
+  Words:    195
+  Trailer:  071045 GMT jan 91
+
+      It passed.
+
+
+  """
+
 pub fn encoded(feed: Str) -> List<u8> {
   feed.bytes.map(byte => match byte {
     '<' => u8(1)
