@@ -2,7 +2,7 @@
 // for each kind of feed are in end_to_end/.
 import server/scenarios { CommandResult, run_command, start_command, write_file }
 import ./end_to_end/command { run, with_tool }
-import ./samples { budget, budget_entry, encoded, storm }
+import ./samples { budget, budget_entry, encoded, storm, story }
 
 test "a feed is read from a file or from standard input" with scenarios {
   with_tool(() => {
@@ -30,6 +30,8 @@ test "a missing file or an unknown option exits with 2" with scenarios {
   with_tool(() => {
     expect run_command("x")
       == CommandResult { exit_code: 2, stderr: "wiresplit: \"x\": no such file or folder\n" }
+    expect run_command("--json absent", input: encoded(story("a001 3 pol")))
+      == CommandResult { exit_code: 2, stderr: "wiresplit: \"absent\": no such file or folder\n" }
     expect run_command("--nope").exit_code == 2
     expect run_command("--help").stdout.contains("usage")
   })

@@ -8,6 +8,34 @@ test "a recovered story says what it lost, and isn't an error" with scenarios {
   expect run("", budget[1..].replace("]", "")) == CommandResult { stdout: entry }
 }
 
+test "the listing indents each line however it ends, and leaves out empty fields" with scenarios {
+  feed = "<a001 3 pol 4 lead\u{1b}\r\n\r\n[One\u{7}\r\r\n\r\n\tTwo\rStory a002\n]>"
+    + "<a003 6 i 0\r\nEmpty\r\n[]>"
+
+  expect run("-", feed) == CommandResult {
+    stdout: """
+      Story a001 (offset 0, 51 bytes)
+      Priority: 3
+      Category: pol
+      Words:    4
+      Info:     lead␛
+
+          One␇
+
+          \tTwo
+          Story a002
+
+      Story a003 (offset 51, 23 bytes)
+      Priority: 6
+      Category: i
+      Keywords: Empty
+      Words:    0
+
+
+      """,
+  }
+}
+
 test "the listing shows long fields whole" with scenarios {
   information = "second lead, updates with the vote count and the reaction of the opposition"
   keywords = "Bonn-Budget-Parliament-Coalition-Opposition-Taxes-Pensions-Defence-Unification-Vote"

@@ -56,6 +56,29 @@ test "only the damaged message among signals is reported" with scenarios {
   expect run("--missing", feed + carried(story("a002 3 pol"))) == CommandResult { stderr }
 }
 
+test "a message that lost its SOH is set aside, and so are the signals before it" with scenarios {
+  feed = "ZCZC WLA123\r\n{story("a001 3 pol")}\r\nNNNN\r\n"
+    + "ZCZC WLA124\r\n{story("a002 3 pol").replace("<", "")}\r\nNNNN\r\n"
+
+  done = run("--damaged", feed)
+  expect done.exit_code == 1 and done.stderr.count("set aside") == 2
+  expect done.stdout == """
+    DAMAGED, DO NOT PUBLISH: a fragment (offset 56, 21 bytes): it doesn't begin with a header
+
+
+        NNNN
+        ZCZC WLA124
+
+    DAMAGED, DO NOT PUBLISH: a002 3 pol 1 (offset 77, 42 bytes): nothing confirms that a story begins here
+
+        a002 3 pol 1
+        K
+        ␂Text.␃071045 GMT jan 91␄
+
+
+    """
+}
+
 test "the signals' letters mean nothing in a header, a text or a trailer" with scenarios {
   text = "Telexes began with\r\nZCZC\r\nand ended with\r\nNNNN\r\n"
   without_eot = "<a001 3 pol 1\r\nZCZC\r\n[{text}]071045 GMT jan 91"
