@@ -1,4 +1,5 @@
 import ./samples { budget, encoded, storm }
+import ./characters
 
 // Describes each piece of the feed.
 fn numbers(feed: Str) -> List<Text> {
@@ -6,9 +7,9 @@ fn numbers(feed: Str) -> List<Text> {
   stories.split(stream).map(piece => {
     (series, arrival) = of_piece(stream, piece) else return "no number"
     label = arrival.label
-    name = wire.decode(series.source) + series.spell(label.number)
+    name = characters.decode(series.source) + series.spell(label.number)
     kind = if arrival.is_story { "story" } else { "fragment" }
-    "{kind} {name} {label.priority} {wire.decode(label.category)} at {arrival.offset}"
+    "{kind} {name} {label.priority} {characters.decode(label.category)} at {arrival.offset}"
   })
 }
 

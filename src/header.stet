@@ -6,6 +6,7 @@
 // The first has the source, message number, priority, category and word count, and the second has
 // the keywords.
 import ./wire { line_ends }
+import ./characters
 
 // After the first line, filler counts as white space.
 const blanks = ascii_set_where(byte => byte.is_space() or wire.filler.has(byte))
@@ -83,7 +84,9 @@ pub fn starts_at(bytes: [u8], at: Size) -> Bool {
 }
 
 // Returns the fields that these bytes open with, as in "byn0178 2 pol 195".
-pub fn opening(bytes: [u8]) -> Text? { wire.decode(bytes[..(try field_ends(bytes, 0)).word_count]) }
+pub fn opening(bytes: [u8]) -> Text? {
+  characters.decode(bytes[..(try field_ends(bytes, 0)).word_count])
+}
 
 // Reads the series and the label that these bytes open with, even if the rest is damaged.
 pub fn identify(bytes: [u8]) -> (Series, Label)? {
@@ -164,10 +167,10 @@ pub fn parse(bytes: [u8]) -> Header? {
   claim if is_well_formed(bytes) { result is not none }
   claim if result is some(header) { opens_with_fields_of(bytes, header) }
   claim if result is some(header) { header.source.bytes == source_of(bytes) }
-  claim if result is some(header) { header.keywords == wire.decode(keyword_line(bytes)) }
+  claim if result is some(header) { header.keywords == characters.decode(keyword_line(bytes)) }
   claim if result is some(header) {
     header.word_count == value_of_digits(word_count_of(bytes, header), 10)
-      and header.information == wire.decode(information_of(bytes, header))
+      and header.information == characters.decode(information_of(bytes, header))
   }
 
   claim if result is not none {
@@ -193,13 +196,13 @@ pub fn parse(bytes: [u8]) -> Header? {
   }
 
   Header {
-    source: wire.decode(first_line[..ends.source]),
-    number: wire.decode(first_line[ends.source..ends.number]),
+    source: characters.decode(first_line[..ends.source]),
+    number: characters.decode(first_line[ends.source..ends.number]),
     priority: try Priority.of(try first_line[ends.number + 1].to_digit(10)),
-    category: wire.decode(first_line[ends.number + 3..ends.category]),
+    category: characters.decode(first_line[ends.number + 3..ends.category]),
     word_count: try first_line[ends.category + 1..ends.word_count].parse_digits(10),
-    information: wire.decode(information),
-    keywords: wire.decode(keywords),
+    information: characters.decode(information),
+    keywords: characters.decode(keywords),
   }
 }
 

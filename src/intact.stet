@@ -18,8 +18,8 @@ pub fn intact_story_comes_through(stream: [u8], at: Marks) -> Piece? {
     and piece.content is :story(story)
     and header.opens_with_fields_of(own, story.header)
     and story.header.word_count == value_of_digits(header.word_count_of(own, story.header), 10)
-    and story.header.information == wire.decode(header.information_of(own, story.header))
-    and story.header.keywords == wire.decode(header.keyword_line(own))
+    and story.header.information == characters.decode(header.information_of(own, story.header))
+    and story.header.keywords == characters.decode(header.keyword_line(own))
     and story.text.start == at.stx + 1
     and story.text.end == at.etx
     and story.lost.is_empty()

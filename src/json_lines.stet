@@ -4,6 +4,7 @@ import ./header { Header, Priority, Series }
 import ./losses { Loss }
 import ./stories { Damage, Span, Story }
 import ./wire
+import ./characters
 
 data StoryLine is Json {
   offset: Int,
@@ -44,8 +45,8 @@ pub fn story_entry(stream: [u8], span: Span, story: Story) -> Text {
     and (read.offset, read.length) == (span.start, span.end - span.start)
     and header_of(read) == story.header
     and read.trailer
-      == wire.decode(stream[story.trailer.start..story.trailer.end].trim_chars(wire.filler))
-    and read.text == wire.decode(stream[story.text.start..story.text.end])
+      == characters.decode(stream[story.trailer.start..story.trailer.end].trim_chars(wire.filler))
+    and read.text == characters.decode(stream[story.text.start..story.text.end])
 
   fields = story.header
   line = StoryLine {
@@ -60,7 +61,7 @@ pub fn story_entry(stream: [u8], span: Span, story: Story) -> Text {
     information: fields.information,
     trailer: story.trailer_text(stream),
     lost: story.lost.map(mark => "{mark.label}"),
-    text: wire.decode(story.text.of(stream)),
+    text: characters.decode(story.text.of(stream)),
   }
 
   json.encode(line) + "\n"
@@ -85,9 +86,9 @@ pub fn fragment_entry(stream: [u8], span: Span, damage: Damage) -> Text {
   claim result.ends_with("\n")
     and json.try_decode<FragmentLine>(result.trim_suffix("\n")) is some(read)
     and (read.offset, read.length) == (span.start, span.end - span.start)
-    and read.content == wire.decode(stream[span.start..span.end])
+    and read.content == characters.decode(stream[span.start..span.end])
 
-  content = wire.decode(span.of(stream))
+  content = characters.decode(span.of(stream))
   json.encode(FragmentLine {
     offset: span.start,
     length: span.size(),
@@ -97,7 +98,7 @@ pub fn fragment_entry(stream: [u8], span: Span, damage: Damage) -> Text {
 }
 
 pub fn loss_entry(series: Series, round: Int, loss: Loss) -> Text {
-  source = wire.decode(series.source)
+  source = characters.decode(series.source)
   (first, last) = (series.spell(loss.first), series.spell(loss.last))
   fragment = loss.fragment
     else return json.encode(NotSeenLine { source, round, first, last, status: "not_seen" }) + "\n"
@@ -109,7 +110,7 @@ pub fn loss_entry(series: Series, round: Int, loss: Loss) -> Text {
     last,
     status: "damaged",
     priority: fragment.label.priority,
-    category: wire.decode(fragment.label.category),
+    category: characters.decode(fragment.label.category),
     offset: fragment.offset,
   }) + "\n"
 }

@@ -3,6 +3,7 @@ import ./header { Series }
 import ./losses { Loss }
 import ./stories { Damage, Span, Story }
 import ./wire
+import ./characters
 
 pub fn story_entry(stream: [u8], span: Span, story: Story) -> Text {
   require story.text.end <= story.trailer.end <= stream.size
@@ -16,7 +17,7 @@ pub fn story_entry(stream: [u8], span: Span, story: Story) -> Text {
   claim result.contains(field("Keywords", own.keywords))
   claim result.contains(field("Words", "{own.word_count}"))
   claim result.contains(field("Info", own.information))
-  claim result.contains(field("Trailer", wire.decode(trailer)))
+  claim result.contains(field("Trailer", characters.decode(trailer)))
   claim result.ends_with(body(stream[story.text.start..story.text.end]))
 
   fields = story.header
@@ -49,13 +50,13 @@ pub fn damage_summary(stream: [u8], span: Span, damage: Damage) -> Text {
 }
 
 pub fn loss_entry(series: Series, round: Int, loss: Loss) -> Text {
-  source = wire.decode(series.source)
+  source = characters.decode(series.source)
   var entry = "{source}{series.spell(loss.first)}"
   if loss.last != loss.first { entry.add("-{source}{series.spell(loss.last)}") }
   entry.add(" (round {round}): ")
 
   fragment = loss.fragment else return entry + "not seen\n"
-  (priority, category) = (fragment.label.priority, wire.decode(fragment.label.category))
+  (priority, category) = (fragment.label.priority, characters.decode(fragment.label.category))
   entry + "damaged, priority {priority}, {category}, offset {fragment.offset}\n"
 }
 
@@ -71,14 +72,15 @@ fn field(label: Str, value: Str) -> Text {
 
 // Every line is indented, so that a story's text can't pose as the start of another entry.
 fn body(bytes: [u8]) -> Text {
-  claim ink(result) == ink(wire.decode(bytes))
+  claim ink(result) == ink(characters.decode(bytes))
 
   if bytes.is_empty() { return "\n" }
 
   var shown = "\n"
-  proof parts_keep_ink(wire.decode(bytes).trim_suffix("\n"), '\n')
-  for line in wire.decode(bytes).trim_suffix("\n").split('\n') {
-    invariant ink(shown) + _rest.remaining().flat_map(left => ink(left)) == ink(wire.decode(bytes))
+  proof parts_keep_ink(characters.decode(bytes).trim_suffix("\n"), '\n')
+  for line in characters.decode(bytes).trim_suffix("\n").split('\n') {
+    invariant ink(shown) + _rest.remaining().flat_map(left => ink(left))
+      == ink(characters.decode(bytes))
 
     spec before = shown
     prove not line.has('\n')

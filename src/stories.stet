@@ -7,6 +7,7 @@ import ./signals
 import ./stamp
 import ./variations
 import ./wire { soh, stx, etx, eot }
+import ./characters
 
 // A trailer is a time stamp of 17 characters, a space, and up to 32 that separate messages.
 const max_trailer_size = 50
@@ -35,7 +36,7 @@ pub data Story { header: Header, text: Span, trailer: Span, lost: List<Mark> }
 pub fn Story.trailer_text(self, stream: [u8]) -> Text {
   require @trailer.end <= stream.size
 
-  wire.decode(@trailer.of(stream).trim_chars(wire.filler))
+  characters.decode(@trailer.of(stream).trim_chars(wire.filler))
 }
 
 pub table Damage  | explanation: Str {
@@ -150,8 +151,8 @@ fn piece_at(stream: [u8], start: Size) -> Piece {
     own = stream[(if stream[start] == soh { start + 1 } else { start })..story.text.start - 1]
     header.opens_with_fields_of(own, story.header)
       and story.header.word_count == value_of_digits(header.word_count_of(own, story.header), 10)
-      and story.header.information == wire.decode(header.information_of(own, story.header))
-      and story.header.keywords == wire.decode(header.keyword_line(own))
+      and story.header.information == characters.decode(header.information_of(own, story.header))
+      and story.header.keywords == characters.decode(header.keyword_line(own))
   }
 
   span = Span { start, end: boundaries.piece_end(stream, start) }
