@@ -278,7 +278,7 @@ pub spec data Layout {
   information_end: Int,
   keywords: Int,
   keywords_end: Int,
-  padding: Int,
+  lines_end: Int,
 }
 
 // A header as README.md and NOTES.md describe it, in words that owe nothing to `parse`.
@@ -309,8 +309,8 @@ spec fn has_standard_fields(bytes: [u8], at: Layout) -> Bool {
 
 spec fn has_two_lines(bytes: [u8], at: Layout) -> Bool {
   is_line(bytes, at.information, at.information_end, at.keywords)
-    and is_line(bytes, at.keywords, at.keywords_end, at.padding)
-    and (every i in at.padding..bytes.size { wordless.has(bytes[i]) })
+    and is_line(bytes, at.keywords, at.keywords_end, at.lines_end)
+    and (every i in at.lines_end..bytes.size { wordless.has(bytes[i]) })
     and (if at.information < at.information_end { bytes[at.information] == ' ' })
     // A lone CR can't always be told from the blank line after it (NOTES.md).
     and (bytes[at.keywords - 1] == '\n'

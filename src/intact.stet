@@ -101,7 +101,7 @@ pub proof fn some_message_is_intact(stream: [u8]) {
     information_end: 10,
     keywords: 12,
     keywords_end: 13,
-    padding: 15,
+    lines_end: 15,
   }
 
   prove header.has_layout(stream[1..16], layout)

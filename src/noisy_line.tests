@@ -82,8 +82,8 @@ type Fate =
   | may_pass_for_standard  // Three lines that lose a line break are, byte for byte, two.
   | set_aside
 
-// A message as it arrived, and where it lies in the stream.
-data Arrival {
+// What the line made of one message, and where that lies in the stream.
+data Transmission {
   start: Int,
   end: Int,
   header: Header,
@@ -93,7 +93,7 @@ data Arrival {
   has_stamp_that_counts: Bool,
 }
 
-type Line { stream: List<u8> = [], arrivals: List<Arrival> = [], drops: List<Bool> }
+type Line { stream: List<u8> = [], transmissions: List<Transmission> = [], drops: List<Bool> }
 
 // Sends the bytes, and returns those that arrive. Each control character uses up one of `drops`.
 fn Line.carry(edit self, sent: Str) -> List<u8> {
@@ -146,7 +146,7 @@ fn shows_every_line(sent: Str, arrived: [u8]) -> Bool {
 }
 
 fn Line.send(edit self, message: Message) {
-  index = @arrivals.size
+  index = @transmissions.size
   header = Header {
     source: message.source.letters,
     number: index.zero_pad(3),
@@ -178,7 +178,16 @@ fn Line.send(edit self, message: Message) {
 
   has_loose_shape = message.variation?.has_loose_shape else false
   has_stamp_that_counts = message.trailer.has_stamp and not ends_between_words(text)
-  @arrivals.push(Arrival { start, end, header, text, fate, has_loose_shape, has_stamp_that_counts })
+  @transmissions.push(Transmission {
+    start,
+    end,
+    header,
+    text,
+    fate,
+    has_loose_shape,
+    has_stamp_that_counts,
+  })
+
   @stream.extend(message.carrier.after)
   if message.has_idle_after { _ = @carry("\r\n\u{16}") }
 }
@@ -196,8 +205,8 @@ fn expect_tiling(stream: [u8], pieces: [Piece]) {
 // The one join that README.md allows of these messages: ETX, EOT, SOH and STX are all lost, the
 // first has no stamp that counts, and the second has an agency's header with another source.
 fn Line.is_hidden_in_text_before(self, index: Int) -> Bool {
-  next = @arrivals.get(index) else return false
-  first = @arrivals[index - 1]
+  next = @transmissions.get(index) else return false
+  first = @transmissions[index - 1]
   next.has_loose_shape
     and next.header.source != first.header.source
     and not first.has_stamp_that_counts
@@ -209,7 +218,7 @@ fn Line.is_hidden_in_text_before(self, index: Int) -> Bool {
 fn check_gaps(line: Line, pieces: [Piece]) {
   for piece in pieces {
     (start, end) = (piece.span.start, piece.span.end)
-    has_message = line.arrivals.any(sent => sent.start < end and start < sent.end)
+    has_message = line.transmissions.any(sent => sent.start < end and start < sent.end)
     if piece.content is :signals { expect not has_message }
     if piece.content is :damaged(_) and not has_message {
       expect (start > 0 and line.stream[start - 1] != 4)
@@ -227,9 +236,9 @@ fn check_rules(line: Line) -> Int {
   var delivered = List<Int>()
   for piece in pieces {
     :story(story) = piece.content else continue
-    index = line.arrivals.find_where(sent => sent.start <= story.text.start - 1 < sent.end)
+    index = line.transmissions.find_where(sent => sent.start <= story.text.start - 1 < sent.end)
       else panic("a story's STX is in some message")
-    sent = line.arrivals[index]
+    sent = line.transmissions[index]
     expect sent.fate is not :set_aside and not delivered.has(index)
     delivered.push(index)
 
@@ -248,10 +257,10 @@ fn check_rules(line: Line) -> Int {
     expect story.text.of(line.stream) == sent.text and story.text.end <= sent.end
 
     // A trailer has nothing of the next message.
-    if line.arrivals.get(index + 1) is some(next) { expect piece.span.end <= next.start }
+    if line.transmissions.get(index + 1) is some(next) { expect piece.span.end <= next.start }
   }
 
-  for index, sent in line.arrivals {
+  for index, sent in line.transmissions {
     if sent.fate is :comes_through { expect delivered.has(index) }
   }
 
@@ -321,8 +330,8 @@ test "wherever the capture ends, a story has nothing of the message that was cut
   lost = each(0..16) << 7
   var line = Line { drops: drops_of(lost) }
   for _ in 0..2 { line.send(message) }
-  line.arrivals[1].fate = :may_come_through
-  while line.stream.size > line.arrivals[1].start {
+  line.transmissions[1].fate = :may_come_through
+  while line.stream.size > line.transmissions[1].start {
     _ = line.stream.pop()
     _ = check_rules(line)
   }
@@ -389,7 +398,7 @@ test "an intact story comes through from among any wreckage" (
   line.send(plain_message(:lines, :zoned))
   for scrap in after { _ = line.carry(scrap.text) }
 
-  sent = line.arrivals[0]
+  sent = line.transmissions[0]
   pieces = stories.split(line.stream).list()
   expect_tiling(line.stream, pieces)
   expect pieces.any(piece => {

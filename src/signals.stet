@@ -6,7 +6,7 @@ import ./wire { soh, eot, filler }
 const framing = ascii_set_where(byte => byte is wire.soh | wire.stx | wire.etx | wire.eot)
 
 // Whether start..end is a whole gap between messages, with nothing in it but signals and filler.
-pub fn fill_gap(stream: [u8], start: Size, end: Size) -> Bool {
+pub fn is_signal_gap(stream: [u8], start: Size, end: Size) -> Bool {
   require start <= end <= stream.size
   claim result == is_carrier_gap(stream, start, end)
 

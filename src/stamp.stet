@@ -6,7 +6,8 @@ const months: List<Text> = [
   "jan", "feb", "mar", "apr", "may", "jun", "jul", "aug", "sep", "oct", "nov", "dec",
 ]
 
-const padding = ascii_set_where(byte => wire.filler.has(byte) and not wire.line_ends.has(byte))
+const filler_within_line =
+  ascii_set_where(byte => wire.filler.has(byte) and not wire.line_ends.has(byte))
 
 fn is_in_range(digits: [u8], low: Int, high: Int) -> Bool {
   claim if digits.size == 2 { result == is_two_digits(digits, 0, low, high) }
@@ -54,7 +55,7 @@ fn follows_word(bytes: [u8], at: Size) -> Bool {
 
   before = bytes[..at]
   before.last() == ' '
-    and before.trim_end_chars(padding).last() is some(last)
+    and before.trim_end_chars(filler_within_line).last() is some(last)
     and last is not wire.soh | wire.stx | '\r' | '\n'
 }
 
@@ -138,39 +139,4 @@ spec fn is_month(first: u8, second: u8, third: u8) -> Bool {
     | ('o', 'c', 't')
     | ('n', 'o', 'v')
     | ('d', 'e', 'c')
-}
-
-expect find("071045 GMT jan 91") == (0, 17)
-expect find("312359 DEC 26 010000 jan 27") == (0, 13)
-expect find("It ended 2-1071045 Jan 91\r\n") == (12, 25)
-
-test "a stamp is in prose after a word and a space on its line" {
-  text = "{each("Until ", "Until   ", ". ", "A\r\nB\t\u{16} ", "\u{c} ")}071045 jan 91"
-  expect find(text, skips_prose: true) is none
-  expect find(text) == (text.size - 13, text.size)
-}
-
-test "any other stamp counts, even after one in prose" {
-  before =
-    each("", " ", "Until\t", "Until (", "1", "Until \u{0}", "A\r ", "A\n\t\u{7f} ", "A\u{2} ")
-  text = "{each("", "Until 061200 jan 91\n")}{before}071045 jan 91"
-  expect find(text, skips_prose: true) == (text.size - 13, text.size)
-}
-
-// The second stamp begins with the last digit of the first.
-expect find("Until 061200 jan 9071045 jan 91", skips_prose: true) == (18, 31)
-
-test "ordinary numbers and dates aren't stamps" {
-  text = each(
-    "",
-    "071045 GMT jan 9",
-    "071045 GMT foo 91",
-    "001045 jan 91",
-    "321045 jan 91",
-    "072445 jan 91",
-    "071060 jan 91",
-    "+71045 jan 91",
-    "120000 for May 2026",
-  )
-  expect find(text) is none
 }

@@ -1,5 +1,5 @@
 // Decides whether each piece of a stream is a story, or has to be set aside.
-part gaps, intact
+part signal_proofs, intact
 
 import ./boundaries
 import ./header { Header }
@@ -157,7 +157,9 @@ fn piece_at(stream: [u8], start: Size) -> Piece {
 
   span = Span { start, end: boundaries.piece_end(stream, start) }
   if wire.is_filler(span.of(stream)) { return Piece { span, content: :filler } }
-  if signals.fill_gap(stream, span.start, span.end) { return Piece { span, content: :signals } }
+  if signals.is_signal_gap(stream, span.start, span.end) {
+    return Piece { span, content: :signals }
+  }
 
   story = read_story(stream, span) catch damage { return Piece { span, content: :damaged(damage) } }
   Piece { span, content: :story(story) }

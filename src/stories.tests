@@ -97,11 +97,6 @@ test "a header with the story's own source sets it aside, even between words" {
   ) == ["run_on", "run_on", "E: Five."]
 }
 
-test "prose in the middle of a line isn't taken for an agency's variation" {
-  text = "It sold the A320 a record 12 times."
-  expect outcome(budget.replace("It passed.", text)) == ["Bonn: {text}"]
-}
-
 test "prose with a header's shape and another source comes through, wherever it stands" {
   expect outcome(
     "<afp001 3 eco 4\r\nBourse\r\n[CAC40 a perdu 2% lundi.\r\n]071050 GMT jan 91>"
@@ -114,6 +109,9 @@ test "prose with a header's shape and another source comes through, wherever it 
       "Airbus: Hier, l'A320 a fait 12\r\nvols.",
       "Climate: Talks ended.\r\nCOP28 a further 40 nations signed.",
     ]
+
+  text = "It sold the A320 a record 12 times."
+  expect outcome(budget.replace("It passed.", text)) == ["Bonn: {text}"]
 }
 
 test "a source is the story's own only in the same case" {
