@@ -5,6 +5,7 @@
 //
 // The first has the source, message number, priority, category and word count, and the second has
 // the keywords.
+import ./filler_spec { wordless }
 import ./wire { line_ends }
 import ./characters
 
@@ -265,9 +266,6 @@ pub spec fn information_of(bytes: [u8], header: Header) -> [u8] {
 pub spec fn keyword_line(bytes: [u8]) -> [u8] {
   bytes[(bytes.find_where(byte => byte is '\r' | '\n') else bytes.size)..].trim_chars(wordless)
 }
-
-// The claims' own list, so that a slip in the code's can't change them too.
-const wordless = ascii_set(" \t\u{c}\r\n\u{0}\u{16}\u{7f}")
 
 // Where the parts of a header start or end.
 pub spec data Layout {

@@ -63,7 +63,7 @@ spec fn ends_at_any_stamp(bytes: [u8], allows_prose: Bool) -> Bool {
   every start: Int, end: Int {
     if stamp.is_stamp(bytes, start, end)
         and not (allows_prose and stamp.is_in_prose(bytes, start)) {
-      every i in end..bytes.size { bytes[i] is 0x00 | 0x16 | 0x7f | ' ' | '\t' | '\r' | '\n' }
+      filler_spec.is_all_filler(bytes, end, bytes.size)
     }
   }
 }

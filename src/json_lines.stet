@@ -1,9 +1,9 @@
 // The output for another program to read: one JSON object on each line.
 import json { Json }
+import ./filler_spec
 import ./header { Header, Priority, Series }
 import ./losses { Loss }
 import ./stories { Damage, Span, Story }
-import ./wire
 import ./characters
 
 data StoryLine is Json {
@@ -44,8 +44,9 @@ pub fn story_entry(stream: [u8], span: Span, story: Story) -> Text {
     and json.try_decode<StoryLine>(result.trim_suffix("\n")) is some(read)
     and (read.offset, read.length) == (span.start, span.end - span.start)
     and header_of(read) == story.header
-    and read.trailer
-      == characters.decode(stream[story.trailer.start..story.trailer.end].trim_chars(wire.filler))
+    and read.trailer == characters.decode(
+      stream[story.trailer.start..story.trailer.end].trim_chars(filler_spec.filler)
+    )
     and read.text == characters.decode(stream[story.text.start..story.text.end])
 
   fields = story.header

@@ -1,4 +1,5 @@
 // The output for a person to read.
+import ./filler_spec
 import ./header { Series }
 import ./losses { Loss }
 import ./stories { Damage, Span, Story }
@@ -10,7 +11,7 @@ pub fn story_entry(stream: [u8], span: Span, story: Story) -> Text {
 
   // Each field is there whole, and so is the text.
   spec own = story.header
-  spec trailer = stream[story.trailer.start..story.trailer.end].trim_chars(wire.filler)
+  spec trailer = stream[story.trailer.start..story.trailer.end].trim_chars(filler_spec.filler)
   claim result.starts_with("Story {own.source}{own.number} (")
   claim result.contains(field("Priority", "{own.priority}"))
   claim result.contains(field("Category", own.category))

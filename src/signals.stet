@@ -1,5 +1,6 @@
 // The signals that a telex carrier puts between messages: NNNN after one, and ZCZC and some routing
 // before the next.
+import ./filler_spec { is_all_filler }
 import ./variations
 import ./wire { soh, eot, filler }
 
@@ -45,18 +46,14 @@ pub spec fn is_carrier_gap(stream: [u8], start: Int, end: Int) -> Bool {
 // Apart from filler, it's NNNN alone, ZCZC and anything, or NNNN and then ZCZC and anything.
 spec fn has_signal_form(gap: [u8]) -> Bool {
   any at in 0..gap.size {
-    is_idle(gap, 0, at)
+    is_all_filler(gap, 0, at)
       and (appears_at(gap, "ZCZC".bytes, at)
         or (appears_at(gap, "NNNN".bytes, at) and may_follow_nnnn(gap, at + 4)))
   }
 }
 
 spec fn may_follow_nnnn(gap: [u8], from: Int) -> Bool {
-  is_idle(gap, from, gap.size)
-    or any at in from..gap.size { is_idle(gap, from, at) and appears_at(gap, "ZCZC".bytes, at) }
-}
-
-spec fn is_idle(bytes: [u8], start: Int, end: Int) -> Bool {
-  0 <= start <= end <= bytes.size
-    and every at in start..end { bytes[at] is 0x00 | 0x16 | 0x7f | ' ' | '\t' | '\r' | '\n' }
+  is_all_filler(gap, from, gap.size) or any at in from..gap.size {
+    is_all_filler(gap, from, at) and appears_at(gap, "ZCZC".bytes, at)
+  }
 }

@@ -1,5 +1,6 @@
 // The time stamp that opens a trailer: the day, hour and minute, an optional time zone, the month
 // and the year, as in "071045 GMT jan 91". It shows where a story ended when its ETX was lost.
+import ./filler_spec
 import ./wire
 
 const months: List<Text> = [
@@ -110,7 +111,7 @@ pub spec fn starts_stamp(bytes: [u8], at: Int) -> Bool {
 // begins after SOH, STX, CR or LF.
 pub spec fn is_in_prose(bytes: [u8], at: Int) -> Bool {
   0 < at <= bytes.size and bytes[at - 1] == ' ' and any word in 0..at {
-    bytes[word] is not 0x00 | 0x16 | 0x7f | ' ' | '\t'
+    not filler_spec.filler.has(bytes[word])
       and every i in word..at { bytes[i] is not 1 | 2 | '\r' | '\n' }
   }
 }

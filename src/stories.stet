@@ -2,6 +2,7 @@
 part signal_proofs, intact
 
 import ./boundaries
+import ./filler_spec
 import ./header { Header }
 import ./signals
 import ./stamp
@@ -86,11 +87,7 @@ fn piece_at(stream: [u8], start: Size) -> Piece {
   claim start == result.span.start < result.span.end <= stream.size
 
   // Only idle bytes are passed over as filler.
-  claim if result.content is :filler {
-    every at in start..result.span.end {
-      stream[at] is 0x00 | 0x16 | 0x7f | ' ' | '\t' | '\r' | '\n'
-    }
-  }
+  claim if result.content is :filler { filler_spec.is_all_filler(stream, start, result.span.end) }
 
   // The only other bytes that are passed over are a carrier's signals.
   claim (result.content is :signals) == signals.is_carrier_gap(stream, start, result.span.end)
@@ -130,7 +127,7 @@ fn piece_at(stream: [u8], start: Size) -> Piece {
     first = if stream[start] == soh { start + 1 } else { start }
     end = if story.lost.has(:etx) { story.trailer.end } else { story.text.end }
     ends_at_any_stamp(stream[first..end], allows_prose: not story.lost.has(:etx))
-      and story.trailer.of(stream).trim_chars(wire.filler).size <= 50
+      and story.trailer.of(stream).trim_chars(filler_spec.filler).size <= 50
   }
 
   // A story with no SOH doesn't begin inside another message's header or text.
@@ -182,13 +179,13 @@ spec fn is_unbroken_text(stream: [u8], start: Int, end: Int) -> Bool {
 
 // Apart from filler at their ends, these bytes are a time stamp or nothing.
 spec fn is_stamp_at_most(bytes: [u8]) -> Bool {
-  sent = bytes.trim_chars(wire.filler)
+  sent = bytes.trim_chars(filler_spec.filler)
   sent.is_empty() or stamp.is_stamp(sent, 0, sent.size)
 }
 
 // Apart from filler, these bytes are empty, or end with EOT, or with ETX and a stamp at most.
 spec fn ends_outside_message(bytes: [u8]) -> Bool {
-  sent = bytes.trim_end_chars(wire.filler)
+  sent = bytes.trim_end_chars(filler_spec.filler)
   sent.is_empty()
     or sent.last() == eot
     or any at in 0..sent.size { sent[at] == etx and is_stamp_at_most(sent[at + 1..]) }
