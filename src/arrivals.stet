@@ -1,5 +1,6 @@
 // Finds the message number of each story, and of each fragment whose number can be trusted.
 import ./header { Label, Series }
+import ./shape
 import ./stories { Piece }
 import ./wire { soh }
 
@@ -15,7 +16,7 @@ pub fn of_piece(stream: [u8], piece: Piece) -> (Series, Arrival)? {
   spec own = stream[piece.span.start..piece.span.end]
   claim (result is not none) == match piece.content {
     :story(_) => true
-    :damaged(_) => own.first() == soh and header.is_shaped_like_header(own[1..], 0)
+    :damaged(_) => own.first() == soh and shape.is_shaped_like_header(own[1..], 0)
     :filler | :signals => false
   }
 

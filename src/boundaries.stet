@@ -1,6 +1,6 @@
 // Cuts a stream into pieces, at every sign that one message ends or another begins. It errs toward
 // cutting: a needless cut sets a story aside, but a missed one could join two.
-import ./header
+import ./shape
 import ./wire { soh, eot }
 
 // Whether a header's first letter is here, with no SOH before it. The second and third letters of a
@@ -8,7 +8,7 @@ import ./wire { soh, eot }
 fn is_bare_header(stream: [u8], at: Size) -> Bool {
   require 0 < at < stream.size
 
-  header.starts_at(stream, at) and stream[at - 1] != soh and not header.starts_at(stream, at - 1)
+  shape.starts_at(stream, at) and stream[at - 1] != soh and not shape.starts_at(stream, at - 1)
 }
 
 fn is_boundary(stream: [u8], at: Size) -> Bool {
@@ -27,9 +27,9 @@ pub fn piece_end(stream: [u8], start: Size) -> Size {
   claim result == stream.size
     or stream[result] == soh
     or stream[result - 1] == eot
-    or (header.is_shaped_like_header(stream, result)
+    or (shape.is_shaped_like_header(stream, result)
       and stream[result - 1] != soh
-      and not header.is_shaped_like_header(stream, result - 1))
+      and not shape.is_shaped_like_header(stream, result - 1))
 
   var end = start + 1
   while end < stream.size and not is_boundary(stream, end) { end += 1 }
@@ -43,7 +43,7 @@ pub spec fn holds_one_message_at_most(stream: [u8], start: Int, end: Int) -> Boo
   0 <= start < end <= stream.size and every at in start + 1..end {
     stream[at] != soh
       and stream[at - 1] != eot
-      and if header.is_shaped_like_header(stream, at) { is_in_first_source(stream, start, at) }
+      and if shape.is_shaped_like_header(stream, at) { is_in_first_source(stream, start, at) }
   }
 }
 

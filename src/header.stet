@@ -6,6 +6,7 @@
 // The first has the source, message number, priority, category and word count, and the second has
 // the keywords.
 import ./filler_spec { wordless }
+import ./shape { are_digits, are_letters, has_space_at }
 import ./wire { line_ends }
 import ./characters
 
@@ -41,69 +42,16 @@ pub fn Series.spell(self, number: Number) -> Text { Int(number).zero_pad(@digits
 // may have any digit as its priority.
 pub data Label { number: Number, priority: u8, category: [u8] }
 
-// The positions just after the fields that open a header.
-data FieldEnds { source: Size, number: Size, category: Size, word_count: Size }
-
-// Takes up to `most` letters, and returns where they end.
-fn letters_end(bytes: [u8], at: Size, most: Size) -> Size {
-  var end = at
-  while end < bytes.size and end - at < most and bytes[end].is_letter() { end += 1 }
-  end
-}
-
-// Takes up to `most` digits, and returns where they end.
-fn digits_end(bytes: [u8], at: Size, most: Size) -> Size {
-  var end = at
-  while end < bytes.size and end - at < most and bytes[end].is_digit() { end += 1 }
-  end
-}
-
-fn field_ends(bytes: [u8], at: Size) -> FieldEnds? {
-  source = letters_end(bytes, at, 3)
-  if source == at { return none }
-
-  number = digits_end(bytes, source, 4)
-  if number - source < 3 { return none }
-
-  if bytes.slice(number, number + 3) is not some([' ', '0'..='9', ' ']) { return none }
-  category = letters_end(bytes, number + 3, 3)
-  if category == number + 3 or bytes.get(category) != ' ' { return none }
-
-  word_count = digits_end(bytes, category + 1, 4)
-  if word_count == category + 1 { return none }
-
-  FieldEnds { source, number, category, word_count }
-}
-
-// Whether the fields that open a header are at this position. They hold no control character, so
-// this still finds a header when all of those were lost. It accepts any digit as the priority,
-// since a message that we can't read is still another message.
-pub fn starts_at(bytes: [u8], at: Size) -> Bool {
-  claim result == is_shaped_like_header(bytes, at)
-
-  field_ends(bytes, at) is not none
-}
-
-// Returns the fields that these bytes open with, as in "byn0178 2 pol 195".
-pub fn opening(bytes: [u8]) -> Text? {
-  characters.decode(bytes[..(try field_ends(bytes, 0)).word_count])
-}
-
 // Reads the series and the label that these bytes open with, even if the rest is damaged.
 pub fn identify(bytes: [u8]) -> (Series, Label)? {
-  claim (result is not none) == is_shaped_like_header(bytes, 0)
+  claim (result is not none) == shape.is_shaped_like_header(bytes, 0)
   claim if result is some((series, label)) { opens_with_label(bytes, series, label) }
   claim if result is some((series, label)) { fits(label.number, series.digits) }
 
-  ends = try field_ends(bytes, 0)
-  series = Series { source: bytes[..ends.source], digits: ends.number - ends.source }
-  label = Label {
-    number: try Number.of(try bytes[ends.source..ends.number].parse_digits(10)),
-    priority: bytes[ends.number + 1] - '0',
-    category: bytes[ends.number + 3..ends.category],
-  }
-
-  (series, label)
+  fields = try shape.fields_at(bytes, 0)
+  number = try Number.of(try fields.number.parse_digits(10))
+  series = Series { source: fields.source, digits: fields.number.size }
+  (series, Label { number, priority: fields.priority, category: fields.category })
 }
 
 // The bytes begin with this source and number, and then this priority and category, each between
@@ -116,51 +64,13 @@ pub spec fn opens_with_label(bytes: [u8], series: Series, label: Label) -> Bool 
     and appears_at(bytes, series.source, 0)
     and are_digits(bytes, number, series.digits)
     and label.number == value_of_digits(bytes[number..priority - 1], 10)
-    and is_space(bytes, priority - 1)
-    and is_space(bytes, priority + 1)
+    and has_space_at(bytes, priority - 1)
+    and has_space_at(bytes, priority + 1)
     and bytes[priority] == '0' + Int(label.priority)
     and are_letters(bytes, category, label.category.size)
     and appears_at(bytes, label.category, category)
-    and is_space(bytes, category + label.category.size)
+    and has_space_at(bytes, category + label.category.size)
 }
-
-// What every header begins with: a source of 1 to 3 letters, a number of 3 or 4 digits, and then,
-// each after a space, a digit, a category of 1 to 3 letters, and the first digit of a word count.
-pub spec fn is_shaped_like_header(bytes: [u8], at: Int) -> Bool {
-  has_source(bytes, at, 1) or has_source(bytes, at, 2) or has_source(bytes, at, 3)
-}
-
-spec fn has_source(bytes: [u8], at: Int, size: Int) -> Bool {
-  are_letters(bytes, at, size)
-    and (has_number(bytes, at + size, 3) or has_number(bytes, at + size, 4))
-}
-
-spec fn has_number(bytes: [u8], at: Int, size: Int) -> Bool {
-  end = at + size
-  are_digits(bytes, at, size)
-    and is_space(bytes, end)
-    and are_digits(bytes, end + 1, 1)
-    and is_space(bytes, end + 2)
-    and (has_category(bytes, end + 3, 1)
-      or has_category(bytes, end + 3, 2)
-      or has_category(bytes, end + 3, 3))
-}
-
-spec fn has_category(bytes: [u8], at: Int, size: Int) -> Bool {
-  are_letters(bytes, at, size)
-    and is_space(bytes, at + size)
-    and are_digits(bytes, at + size + 1, 1)
-}
-
-spec fn are_letters(bytes: [u8], at: Int, count: Int) -> Bool {
-  0 <= at <= bytes.size - count and every i in at..at + count { bytes[i].is_letter() }
-}
-
-spec fn are_digits(bytes: [u8], at: Int, count: Int) -> Bool {
-  0 <= at <= bytes.size - count and every i in at..at + count { bytes[i].is_digit() }
-}
-
-spec fn is_space(bytes: [u8], at: Int) -> Bool { 0 <= at < bytes.size and bytes[at] == ' ' }
 
 // Reads the bytes between SOH and STX. A line may have lost its CR or its LF. If the first line
 // lost both, nothing says where the keywords begin, so there's no header.
@@ -184,8 +94,8 @@ pub fn parse(bytes: [u8]) -> Header? {
   keywords = rest.trim_chars(blanks)
   if keywords.find_in(line_ends) is not none { return none }
 
-  ends = try field_ends(first_line, 0)
-  after_fields = first_line[ends.word_count..]
+  fields = try shape.fields_at(first_line, 0)
+  after_fields = first_line[fields.end..]
   if not (after_fields.is_empty() or after_fields.starts_with(" ")) { return none }
   information = after_fields.trim()
 
@@ -197,11 +107,11 @@ pub fn parse(bytes: [u8]) -> Header? {
   }
 
   Header {
-    source: characters.decode(first_line[..ends.source]),
-    number: characters.decode(first_line[ends.source..ends.number]),
-    priority: try Priority.of(try first_line[ends.number + 1].to_digit(10)),
-    category: characters.decode(first_line[ends.number + 3..ends.category]),
-    word_count: try first_line[ends.category + 1..ends.word_count].parse_digits(10),
+    source: characters.decode(fields.source),
+    number: characters.decode(fields.number),
+    priority: try Priority.of(fields.priority),
+    category: characters.decode(fields.category),
+    word_count: try fields.word_count.parse_digits(10),
     information: characters.decode(information),
     keywords: characters.decode(keywords),
   }
@@ -231,12 +141,12 @@ pub spec fn opens_with_fields_of(bytes: [u8], header: Header) -> Bool {
     and appears_at(bytes, header.source.bytes, 0)
     and are_digits(bytes, number, header.number.size)
     and appears_at(bytes, header.number.bytes, number)
-    and is_space(bytes, priority - 1)
-    and is_space(bytes, priority + 1)
+    and has_space_at(bytes, priority - 1)
+    and has_space_at(bytes, priority + 1)
     and bytes[priority] == '0' + header.priority
     and are_letters(bytes, category, header.category.size)
     and appears_at(bytes, header.category.bytes, category)
-    and is_space(bytes, category + header.category.size)
+    and has_space_at(bytes, category + header.category.size)
 }
 
 // All that comes before the message number.
@@ -295,12 +205,12 @@ spec fn has_standard_fields(bytes: [u8], at: Layout) -> Bool {
     and are_letters(bytes, 0, at.number)
     and 3 <= at.number_end - at.number <= 4
     and are_digits(bytes, at.number, at.number_end - at.number)
-    and is_space(bytes, at.number_end)
-    and is_space(bytes, at.number_end + 2)
+    and has_space_at(bytes, at.number_end)
+    and has_space_at(bytes, at.number_end + 2)
     and bytes[at.number_end + 1] is '1'..='6'
     and 1 <= at.category_end - category <= 3
     and are_letters(bytes, category, at.category_end - category)
-    and is_space(bytes, at.category_end)
+    and has_space_at(bytes, at.category_end)
     and 1 <= at.information - word_count <= 4
     and are_digits(bytes, word_count, at.information - word_count)
 }

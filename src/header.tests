@@ -75,13 +75,6 @@ test "a field of the wrong size or kind is refused" {
   expect parse("{line}\r\nBonn\r\n") is none
 }
 
-test "a header is found in running text, even with a priority that we can't read" {
-  expect starts_at("it said.byn0178 2 pol 195Bonn", 8)
-  expect starts_at("byn0178 9 pol 195", 0)
-  expect not starts_at("byn0178 is corrected", 0)
-  expect not starts_at("byn0178 2 pol ", 0)
-}
-
 // The rest of this file writes headers out line by line, so it knows which words are on which.
 table Ending  | text: Str {
   cr          | "\r"

@@ -77,7 +77,7 @@ proof fn intact_piece_is_story(stream: [u8], at: Marks) {
     and story.text.end == at.etx
     and story.lost.is_empty()
 
-  prove header.is_shaped_like_header(stream, at.soh + 1)
+  prove shape.is_shaped_like_header(stream, at.soh + 1)
   prove boundaries.piece_end(stream, at.soh) == at.eot + 1
   prove find_mark(stream, stx, at.stx + 1, at.eot) is none
   prove can_be_one_header(stream[at.soh + 1..at.stx])

@@ -2,6 +2,7 @@
 import ./filler_spec
 import ./header { Series }
 import ./losses { Loss }
+import ./shape
 import ./stories { Damage, Span, Story }
 import ./wire
 import ./characters
@@ -46,7 +47,7 @@ pub fn damage_summary(stream: [u8], span: Span, damage: Damage) -> Text {
   require span.end <= stream.size
 
   bytes = span.of(stream)
-  name = header.opening(bytes.strip_prefix([wire.soh]) else bytes) else "a fragment"
+  name = shape.opening(bytes.strip_prefix([wire.soh]) else bytes) else "a fragment"
   "{name} ({position(span)}): {damage.explanation}"
 }
 

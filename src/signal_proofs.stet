@@ -25,7 +25,7 @@ pub proof fn no_message_is_passed_over(stream: [u8], start: Size, at: Size) {
 
   spec piece = piece_at(stream, start)
   claim if piece.content is :signals and start <= at < piece.span.end {
-    stream[at] is not 1..=4 and not header.is_shaped_like_header(stream, at)
+    stream[at] is not 1..=4 and not shape.is_shaped_like_header(stream, at)
   }
 
   if piece.content is :signals and start <= at < piece.span.end {
@@ -43,9 +43,9 @@ proof fn carrier_gap_is_one_piece(stream: [u8], gap: Span) {
 
 proof fn carrier_gap_has_no_header(stream: [u8], gap: Span, at: Size) {
   require signals.is_carrier_gap(stream, gap.start, gap.end) and gap.start <= at < gap.end
-  claim not header.is_shaped_like_header(stream, at)
+  claim not shape.is_shaped_like_header(stream, at)
 
-  if header.is_shaped_like_header(stream, at) {
+  if shape.is_shaped_like_header(stream, at) {
     variations.standard_header_counts(gap.of(stream), at - gap.start)
   }
 }

@@ -4,6 +4,7 @@ part signal_proofs, intact
 import ./boundaries
 import ./filler_spec
 import ./header { Header }
+import ./shape
 import ./signals
 import ./stamp
 import ./variations
@@ -163,7 +164,7 @@ fn piece_at(stream: [u8], start: Size) -> Piece {
 }
 
 pub spec fn opens_with_header(bytes: [u8]) -> Bool {
-  header.is_shaped_like_header(without_soh(bytes), 0)
+  shape.is_shaped_like_header(without_soh(bytes), 0)
 }
 
 pub spec fn without_soh(bytes: [u8]) -> [u8] {
@@ -173,7 +174,7 @@ pub spec fn without_soh(bytes: [u8]) -> [u8] {
 // These bytes follow an STX, and have no framing character and no header among them.
 spec fn is_unbroken_text(stream: [u8], start: Int, end: Int) -> Bool {
   0 < start <= end <= stream.size and stream[start - 1] == stx and every at in start..end {
-    stream[at] is not 1..=4 and not header.is_shaped_like_header(stream, at)
+    stream[at] is not 1..=4 and not shape.is_shaped_like_header(stream, at)
   }
 }
 
@@ -227,7 +228,7 @@ fn read_story(stream: [u8], span: Span) -> Story {
   has_eot = stream[span.end - 1] == eot
   start = if has_soh { span.start + 1 } else { span.start }
   end = if has_eot { span.end - 1 } else { span.end }
-  if not header.starts_at(stream, start) { fail Damage.no_header }
+  if not shape.starts_at(stream, start) { fail Damage.no_header }
   if not has_soh and not is_between_messages(stream[..start]) { fail Damage.uncertain_start }
 
   stx_at = find_mark(stream, stx, start, end) else fail Damage.no_text_start

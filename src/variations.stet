@@ -1,6 +1,6 @@
 // Finds headers with an agency's own priority code or field sizes, such as "reut01234 u sport 80".
 // We can't read those messages, but have to notice one that ran into a story.
-import ./header
+import ./shape
 import ./wire { digits, next_digit }
 
 const letters = ascii_set_where(byte => byte.is_letter())
@@ -88,7 +88,7 @@ pub spec fn holds_header_from(bytes: [u8], source: [u8]) -> Bool {
 
 // A standard header has the loose shape too, so one search finds both kinds.
 pub proof fn standard_header_counts(bytes: [u8], source: Int) {
-  require header.is_shaped_like_header(bytes, source)
+  require shape.is_shaped_like_header(bytes, source)
   claim holds_header(bytes)
 
   number = bytes.skip(source, letters)
