@@ -1,5 +1,5 @@
 // Finds the message number of each story, and of each fragment whose number can be trusted.
-import ./header { Label, Series }
+import ./labels { Label, Series }
 import ./shape
 import ./stories { Piece }
 import ./wire { soh }
@@ -21,8 +21,8 @@ pub fn of_piece(stream: [u8], piece: Piece) -> (Series, Arrival)? {
   }
 
   claim if result is some((series, arrival)) {
-    header.opens_with_label(stories.without_soh(own), series, arrival.label)
-      and header.fits(arrival.label.number, series.digits)
+    labels.opens_with_label(stories.without_soh(own), series, arrival.label)
+      and labels.fits(arrival.label.number, series.digits)
       and arrival.is_story == (piece.content is :story(_))
       and arrival.offset == piece.span.start
   }
@@ -34,6 +34,6 @@ pub fn of_piece(stream: [u8], piece: Piece) -> (Series, Arrival)? {
     :filler | :signals => return none
   }
 
-  (series, label) = try header.identify(opening)
+  (series, label) = try labels.identify(opening)
   (series, Arrival { label, is_story: piece.content is :story(_), offset: piece.span.start })
 }

@@ -1,7 +1,8 @@
 // The output for another program to read: one JSON object on each line.
 import json { Json }
 import ./filler_spec
-import ./header { Header, Priority, Series }
+import ./header { Header, Priority }
+import ./labels { Series }
 import ./losses { Loss }
 import ./stories { Damage, Span, Story }
 import ./characters

@@ -1,6 +1,6 @@
 // The output for a person to read.
 import ./filler_spec
-import ./header { Series }
+import ./labels { Series }
 import ./losses { Loss }
 import ./shape
 import ./stories { Damage, Span, Story }

@@ -1,6 +1,6 @@
 // Finds the messages that one round lacks.
 import ./arrivals { Arrival }
-import ./header { Label, Number }
+import ./labels { Label, Number }
 
 // A run of numbers that weren't seen, or one number and its first fragment that wasn't replaced.
 pub data Loss { first: Number, last: Number, fragment: Arrival? }

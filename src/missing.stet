@@ -1,6 +1,6 @@
 // Keeps the message numbers in a feed, to list the messages to ask the agency for again.
 import ./arrivals
-import ./header { Digits, Series }
+import ./labels { Digits, Series }
 import ./losses { Loss }
 import ./rounds { Round }
 import ./stories { Piece }
@@ -10,7 +10,7 @@ pub type Tally {
   pub readonly has_unnumbered_fragment: Bool,
 }
   claim every series, all_rounds in @by_series {
-    every round in all_rounds { header.fits(round.highest, series.digits) }
+    every round in all_rounds { labels.fits(round.highest, series.digits) }
   }
 
 pub fn Tally.new() -> Tally { Tally { by_series: Map(), has_unnumbered_fragment: false } }
@@ -53,7 +53,7 @@ pub fn Tally.each_loss<E>(self, handle: fn(Series, Int, Loss) fails E) {
 
 fn round_losses(all_rounds: [Round], index: Size, digits: Digits) -> List<Loss> {
   require index < all_rounds.size
-  proved require header.fits(all_rounds[index].highest, digits)
+  proved require labels.fits(all_rounds[index].highest, digits)
 
   // Each lost number that the round covers is listed exactly once, and nothing else is.
   spec own = all_rounds[index].arrivals
@@ -75,7 +75,7 @@ fn round_losses(all_rounds: [Round], index: Size, digits: Digits) -> List<Loss> 
       })
   }
 
-  claim every loss in result { header.fits(loss.last, digits) }
+  claim every loss in result { labels.fits(loss.last, digits) }
 
   (first, last) = rounds.covered(all_rounds, index, digits)
   losses.find(all_rounds[index].arrivals, first, last)

@@ -1,7 +1,7 @@
 // Divides a series into rounds. An agency starts counting again at midnight, or when its digits run
 // out, so the same number stands for another message in each round.
 import ./arrivals { Arrival }
-import ./header { Digits, Number }
+import ./labels { Digits, Number }
 
 const max_restart = 20  // A new round begins with at most this number.
 const max_drift = 100   // A number this close to a round's highest may be in that round.
@@ -64,7 +64,7 @@ fn place(rounds: [Round], number: Size) -> Size {
 // Returns the first and the last number that the agency must have sent in this round.
 pub fn covered(rounds: [Round], index: Size, digits: Digits) -> (Number, Number) {
   require index < rounds.size
-  proved require header.fits(rounds[index].highest, digits)
+  proved require labels.fits(rounds[index].highest, digits)
   claim every number: Int {
     (result.0 <= number <= result.1) == covers(rounds, index, digits, number)
   }

@@ -1,7 +1,7 @@
 fn rounds_of(numbers: [Number]) -> List<Round> {
   var rounds = List<Round>()
   for offset, number in numbers {
-    label = header.Label { number, priority: 3, category: "pol" }
+    label = labels.Label { number, priority: 3, category: "pol" }
     add(edit rounds, Arrival { label, is_story: true, offset })
   }
 
