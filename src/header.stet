@@ -43,21 +43,12 @@ pub fn parse(bytes: [u8]) -> Header? {
 
   line_end = try bytes.find_in(line_ends)
   first_line = bytes[..line_end]
-  rest = bytes[line_end..]
-  keywords = rest.trim_chars(blanks)
-  if keywords.find_in(line_ends) is not none { return none }
-
   fields = try shape.fields_at(first_line, 0)
   after_fields = first_line[fields.end..]
   if not (after_fields.is_empty() or after_fields.starts_with(" ")) { return none }
-  information = after_fields.trim()
 
-  space = rest[..rest.size - rest.trim_start_chars(blanks).size]
-  if keywords.is_empty() {
-    if not is_blank_keyword_line(space, information) { return none }
-  } else if ends_two_lines(space) or (has_two_crs(space) and not bytes.has('\n')) {
-    return none  // The keyword line was blank, and these words are on a third.
-  }
+  information = after_fields.trim()
+  keywords = try second_line(bytes[line_end..], has_information: not information.is_empty())
 
   Header {
     source: characters.decode(fields.source),
@@ -70,18 +61,39 @@ pub fn parse(bytes: [u8]) -> Header? {
   }
 }
 
-// Whether the white space after the first line shows that no keywords were sent. Two CRs may end
-// two lines, or just one, as a teleprinter's CR CR LF does. So they only count if there's no
-// optional information that the keywords could have run into.
-fn is_blank_keyword_line(space: [u8], information: [u8]) -> Bool {
-  ends_two_lines(space) or (information.is_empty() and has_two_crs(space))
+// Returns the keywords, from all that follows the first line's words. It's none if they may have
+// run into the first line, or if there are words on a third.
+fn second_line(rest: [u8], has_information: Bool) -> [u8]? {
+  words = rest.trim_chars(blanks)
+  if words.find_in(line_ends) is not none { return none }
+
+  has_words = not words.is_empty()
+  before_words = rest[..rest.size - rest.trim_start_chars(blanks).size]
+  is_second_line = match lines_ended_by(before_words) {
+    :one => has_words
+    :two_or_more => not has_words
+
+    // A teleprinter's header has an LF somewhere. Without one, each CR ends a line.
+    :unclear if has_words => rest.has('\n')
+
+    // If the CRs end just one line, the keywords may be hiding in the optional information.
+    :unclear => not has_information
+  }
+
+  if is_second_line { words } else { none }
 }
 
-fn has_two_crs(space: [u8]) -> Bool { space.find('\r') != space.find_last('\r') }
+// Two CRs are unclear. They may end two lines, or just one, as a teleprinter's CR CR LF does.
+type LinesEnded = one | two_or_more | unclear
 
-// An LF is always the last of a line's end, so a CR or an LF after it ends another line.
-fn ends_two_lines(space: [u8]) -> Bool {
-  space.find('\n') is some(at) and space[at + 1..].find_in(line_ends) is not none
+// Takes a run of blanks that begins with a line's end.
+fn lines_ended_by(run: [u8]) -> LinesEnded {
+  // An LF is always the last of a line's end, so a CR or an LF after it ends another line.
+  if run.find('\n') is some(at) and run[at + 1..].find_in(line_ends) is not none {
+    return :two_or_more
+  }
+
+  if run.find('\r') == run.find_last('\r') { :one } else { :unclear }
 }
 
 // The bytes begin with this header's source and number, and then its priority and category, each
