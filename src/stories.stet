@@ -1,5 +1,5 @@
 // Decides whether each piece of a stream is a story, or has to be set aside.
-part signal_proofs, intact
+part recovery, intact, signal_proofs
 
 import ./boundaries
 import ./filler_spec
@@ -10,9 +10,6 @@ import ./stamp
 import ./variations
 import ./wire { soh, stx, etx, eot }
 import ./characters
-
-// A trailer is a time stamp of 17 characters, a space, and up to 32 that separate messages.
-const max_trailer_size = 50
 
 // A run of the stream's bytes, counted from 0. It doesn't include `end`.
 pub data Span { start: Size, end: Size } where start <= end
@@ -209,102 +206,4 @@ spec fn is_framed_as_marked(stream: [u8], span: Span, story: Story) -> Bool {
         and (if stream[at] == etx { at == text.end })
         and (if stream[at] == eot { at == span.end - 1 })
     }
-}
-
-// Returns the position of the first `mark` in start..end.
-fn find_mark(stream: [u8], mark: u8, start: Size, end: Size) -> Size? {
-  require start <= end <= stream.size
-
-  start + try stream[start..end].find(mark)
-}
-
-// Between two stories there are three control characters: ETX, EOT and SOH. The boundary is certain
-// if one of them is left, and a time stamp or a header stands where the others were. With none
-// left, it may as well be one story that quotes another, so both sides are set aside.
-fn read_story(stream: [u8], span: Span) -> Story {
-  require span.start < span.end <= stream.size
-
-  has_soh = stream[span.start] == soh
-  has_eot = stream[span.end - 1] == eot
-  start = if has_soh { span.start + 1 } else { span.start }
-  end = if has_eot { span.end - 1 } else { span.end }
-  if not shape.starts_at(stream, start) { fail Damage.no_header }
-  if not has_soh and not is_between_messages(stream[..start]) { fail Damage.uncertain_start }
-
-  stx_at = find_mark(stream, stx, start, end) else fail Damage.no_text_start
-  if not can_be_one_header(stream[start..stx_at]) { fail Damage.run_on }
-  fields = header.parse(stream[start..stx_at]) else fail Damage.bad_header
-  text_start = stx_at + 1
-  if find_mark(stream, stx, text_start, end) is not none { fail Damage.run_on }
-
-  etx_at = find_mark(stream, etx, text_start, end)
-  is_end_marked = has_eot or stream.get(end) == soh
-  before_etx = stream[start..(etx_at else end)]
-  if continues_after_stamp(before_etx, has_etx: etx_at is not none) { fail Damage.run_on }
-
-  (text_end, trailer_start) = if etx_at is some(at) {
-    (at, at + 1)
-  } else {
-    if not is_end_marked { fail Damage.uncertain_end }
-    (stamp_at, _) = stamp.find(stream[text_start..end]) else fail Damage.uncertain_end
-    (text_start + stamp_at, text_start + stamp_at)
-  }
-
-  // Prose such as "CAC40 a perdu 2%" has a header's loose shape too, so only its source tells.
-  text = stream[text_start..text_end]
-  if variations.has_header_from(text, fields.source.bytes) { fail Damage.run_on }
-
-  trailer = stream[trailer_start..end]
-  if not can_be_trailer(trailer) { fail Damage.run_on }
-  if not is_end_marked and not is_bare_trailer(trailer) { fail Damage.run_on }
-
-  // A stamp straight after a digit may be the end of a figure, as in "3120000 May 26".
-  if etx_at is none and stream[text_end - 1].is_digit() { fail Damage.uncertain_end }
-
-  var lost = List<Mark>()
-  if not has_soh { lost.push(:soh) }
-  if etx_at is none { lost.push(:etx) }
-  if not has_eot { lost.push(:eot) }
-
-  Story {
-    header: fields,
-    text: Span { start: text_start, end: text_end },
-    trailer: Span { start: trailer_start, end },
-    lost,
-  }
-}
-
-// Whether no message is under way after these bytes. Apart from filler, they have to be empty, or
-// end with EOT, with ETX, or with ETX and a stamp.
-fn is_between_messages(before: [u8]) -> Bool {
-  sent = before.trim_end_chars(wire.filler)
-  if sent.is_empty() or sent.last() == eot { return true }
-
-  (_, some(after_etx)) = sent.last_items(max_trailer_size + 1).cut_last(etx) else return false
-  is_bare_trailer(after_etx)
-}
-
-// Whether this has nothing that could be the start of another message.
-fn is_bare_trailer(bytes: [u8]) -> Bool {
-  claim if result { is_stamp_at_most(bytes) }
-
-  trailer = bytes.trim_chars(wire.filler)
-  trailer.is_empty() or stamp.find(trailer) == (0, trailer.size)
-}
-
-// The header's own message number comes before its first space.
-fn can_be_one_header(bytes: [u8]) -> Bool {
-  not bytes.has(etx) and not variations.has_header(bytes[bytes.find_or_end(' ')..])
-}
-
-fn can_be_trailer(bytes: [u8]) -> Bool {
-  not bytes.has(etx)
-    and bytes.trim_chars(wire.filler).size <= max_trailer_size
-    and not variations.has_header(bytes)
-}
-
-// A stamp ends a story, so what follows one may be the next, with a header that we don't recognize.
-// A story may cite one in prose, unless it lost its ETX and a stamp has to show where it ends.
-fn continues_after_stamp(bytes: [u8], has_etx: Bool) -> Bool {
-  stamp.find(bytes, skips_prose: has_etx) is some((_, end)) and not wire.is_filler(bytes[end..])
 }
