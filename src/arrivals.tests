@@ -1,5 +1,5 @@
-import ./samples { budget, encoded, storm }
 import ./characters
+import ./samples { budget, encoded, storm }
 
 // Describes each piece of the feed.
 fn numbers(feed: Str) -> List<Text> {

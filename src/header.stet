@@ -5,10 +5,10 @@
 //
 // The first has the source, message number, priority, category and word count, and the second has
 // the keywords.
+import ./characters
 import ./filler_spec { wordless }
 import ./shape { are_digits, are_letters, has_space_at }
 import ./wire { line_ends }
-import ./characters
 
 // After the first line, filler counts as white space.
 const blanks = ascii_set_where(byte => byte.is_space() or wire.filler.has(byte))
@@ -29,14 +29,8 @@ pub data Header {
 // lost both, nothing says where the keywords begin, so there's no header.
 pub fn parse(bytes: [u8]) -> Header? {
   claim if is_well_formed(bytes) { result is not none }
-  claim if result is some(header) { opens_with_fields_of(bytes, header) }
+  claim if result is some(header) { has_fields_of(bytes, header) }
   claim if result is some(header) { header.source.bytes == source_of(bytes) }
-  claim if result is some(header) { header.keywords == characters.decode(keyword_line(bytes)) }
-  claim if result is some(header) {
-    header.word_count == value_of_digits(word_count_of(bytes, header), 10)
-      and header.information == characters.decode(information_of(bytes, header))
-  }
-
   claim if result is not none {
     not keyword_line(bytes).has('\r') and not keyword_line(bytes).has('\n')
   }
@@ -96,9 +90,17 @@ fn lines_ended_by(run: [u8]) -> LinesEnded {
   if run.find('\r') == run.find_last('\r') { :one } else { :unclear }
 }
 
+// Every one of this header's fields is the one that stands in these bytes.
+pub spec fn has_fields_of(bytes: [u8], header: Header) -> Bool {
+  opens_with_fields_of(bytes, header)
+    and header.word_count == value_of_digits(word_count_of(bytes, header), 10)
+    and header.information == characters.decode(information_of(bytes, header))
+    and header.keywords == characters.decode(keyword_line(bytes))
+}
+
 // The bytes begin with this header's source and number, and then its priority and category, each
 // between spaces. None of them has a space of its own, so none can be taken from another's place.
-pub spec fn opens_with_fields_of(bytes: [u8], header: Header) -> Bool {
+spec fn opens_with_fields_of(bytes: [u8], header: Header) -> Bool {
   number = header.source.size
   priority = number + header.number.size + 1
   category = priority + 2
@@ -126,19 +128,19 @@ spec fn after_category(bytes: [u8], header: Header) -> [u8] {
   if start <= end { bytes[start..end] } else { [] }
 }
 
-pub spec fn word_count_of(bytes: [u8], header: Header) -> [u8] {
+spec fn word_count_of(bytes: [u8], header: Header) -> [u8] {
   rest = after_category(bytes, header)
   rest[..rest.find_or_end(' ')]
 }
 
 // All of the first line that follows the word count, without the white space around it.
-pub spec fn information_of(bytes: [u8], header: Header) -> [u8] {
+spec fn information_of(bytes: [u8], header: Header) -> [u8] {
   rest = after_category(bytes, header)
   rest[rest.find_or_end(' ')..].trim()
 }
 
 // All that follows the first line, without the white space and filler around it.
-pub spec fn keyword_line(bytes: [u8]) -> [u8] {
+spec fn keyword_line(bytes: [u8]) -> [u8] {
   bytes[(bytes.find_where(byte => byte is '\r' | '\n') else bytes.size)..].trim_chars(wordless)
 }
 

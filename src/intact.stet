@@ -11,15 +11,11 @@ pub data Marks { soh: Size, stx: Size, etx: Size, eot: Size }
 pub fn intact_story_comes_through(stream: [u8], at: Marks) -> Piece? {
   proved require is_intact(stream, at) and quotes_no_clue(stream, at)
 
-  spec own = stream[at.soh + 1..at.stx]
   claim result is some(piece)
     and piece.span.start == at.soh
     and piece.span.end == at.eot + 1
     and piece.content is :story(story)
-    and header.opens_with_fields_of(own, story.header)
-    and story.header.word_count == value_of_digits(header.word_count_of(own, story.header), 10)
-    and story.header.information == characters.decode(header.information_of(own, story.header))
-    and story.header.keywords == characters.decode(header.keyword_line(own))
+    and header.has_fields_of(stream[at.soh + 1..at.stx], story.header)
     and story.text.start == at.stx + 1
     and story.text.end == at.etx
     and story.lost.is_empty()
@@ -51,21 +47,11 @@ pub spec fn is_intact(stream: [u8], at: Marks) -> Bool {
 pub spec fn quotes_no_clue(stream: [u8], at: Marks) -> Bool {
   require at.soh < at.stx < at.etx < at.eot < stream.size
 
-  own = stream[at.soh + 1..at.stx]
+  own_header = stream[at.soh + 1..at.stx]
+  (text, trailer) = (stream[at.stx + 1..at.etx], stream[at.etx + 1..at.eot])
   boundaries.holds_one_message_at_most(stream, at.soh, at.eot + 1)
-    and not variations.holds_header(own[own.find_or_end(' ')..])
-    and not variations.holds_header_from(stream[at.stx + 1..at.etx], header.source_of(own))
-    and not variations.holds_header(stream[at.etx + 1..at.eot])
+    and holds_no_agency_header(own_header, text, trailer, header.source_of(own_header))
     and ends_at_any_stamp(stream[at.soh + 1..at.etx], allows_prose: true)
-}
-
-spec fn ends_at_any_stamp(bytes: [u8], allows_prose: Bool) -> Bool {
-  every start: Int, end: Int {
-    if stamp.is_stamp(bytes, start, end)
-        and not (allows_prose and stamp.is_in_prose(bytes, start)) {
-      filler_spec.is_all_filler(bytes, end, bytes.size)
-    }
-  }
 }
 
 proof fn intact_piece_is_story(stream: [u8], at: Marks) {

@@ -1,11 +1,11 @@
 // The output for another program to read: one JSON object on each line.
 import json { Json }
+import ./characters
 import ./filler_spec
 import ./header { Header, Priority }
 import ./labels { Series }
 import ./losses { Loss }
 import ./stories { Damage, Span, Story }
-import ./characters
 
 data StoryLine is Json {
   offset: Int,

@@ -1,11 +1,11 @@
 // The output for a person to read.
+import ./characters
 import ./filler_spec
 import ./labels { Series }
 import ./losses { Loss }
 import ./shape
 import ./stories { Damage, Span, Story }
 import ./wire
-import ./characters
 
 pub fn story_entry(stream: [u8], span: Span, story: Story) -> Text {
   require story.text.end <= story.trailer.end <= stream.size

@@ -2,6 +2,7 @@
 part recovery, intact, signal_proofs
 
 import ./boundaries
+import ./characters
 import ./filler_spec
 import ./header { Header }
 import ./shape
@@ -9,7 +10,6 @@ import ./signals
 import ./stamp
 import ./variations
 import ./wire { soh, stx, etx, eot }
-import ./characters
 
 // A run of the stream's bytes, counted from 0. It doesn't include `end`.
 pub data Span { start: Size, end: Size } where start <= end
@@ -90,8 +90,18 @@ fn piece_at(stream: [u8], start: Size) -> Piece {
   // The only other bytes that are passed over are a carrier's signals.
   claim (result.content is :signals) == signals.is_carrier_gap(stream, start, result.span.end)
 
-  // A story is never taken from two messages.
+  // No piece is taken from two messages.
   claim boundaries.holds_one_message_at_most(stream, start, result.span.end)
+
+  // The rest is about a story. Its header is the bytes before its STX, without any SOH.
+  spec header_start = if stream[start] == soh { start + 1 } else { start }
+  spec own_header = if result.content is :story(story) {
+    stream[header_start..story.text.start - 1]
+  } else {
+    []
+  }
+
+  // Its parts are in order, and its framing is as it's marked.
   claim if result.content is :story(story) {
     start < story.text.start
       and story.text.end <= story.trailer.start
@@ -99,55 +109,44 @@ fn piece_at(stream: [u8], start: Size) -> Piece {
       and is_unbroken_text(stream, story.text.start, story.text.end)
   }
 
-  claim if result.content is :story(story) {
-    own = stream[start..story.text.start - 1]
-    not variations.holds_header(own[own.find_or_end(' ')..])
-      and not variations.holds_header_from(story.text.of(stream), story.header.source.bytes)
-      and not variations.holds_header(story.trailer.of(stream))
-  }
-
   claim if result.content is :story(story) { is_framed_as_marked(stream, result.span, story) }
 
-  // A text that lost its ETX ends where a stamp begins.
-  claim if result.content is :story(story) and story.lost.has(:etx) {
-    rest = stream[story.text.start..story.trailer.end]
-    stamp.starts_stamp(rest, story.text.size())
-  }
+  // It begins with a standard header, so it has a message number, and its fields are its own.
+  claim if result.content is :story(_) { opens_with_header(result.span.of(stream)) }
+  claim if result.content is :story(story) { header.has_fields_of(own_header, story.header) }
 
-  // No text ends in the middle of a run of digits, which would change a figure.
+  // It holds no message with an agency's own header.
   claim if result.content is :story(story) {
-    not (stream[story.text.end - 1].is_digit() and stream[story.text.end].is_digit())
+    (text, trailer) = (story.text.of(stream), story.trailer.of(stream))
+    holds_no_agency_header(own_header, text, trailer, story.header.source.bytes)
   }
 
   // Even with no header that we'd recognize, another story can't follow a stamp that had no ETX
   // before it, or make a trailer too long. Only a story with its ETX may cite a stamp in prose.
   claim if result.content is :story(story) {
-    first = if stream[start] == soh { start + 1 } else { start }
     end = if story.lost.has(:etx) { story.trailer.end } else { story.text.end }
-    ends_at_any_stamp(stream[first..end], allows_prose: not story.lost.has(:etx))
+    ends_at_any_stamp(stream[header_start..end], allows_prose: not story.lost.has(:etx))
       and story.trailer.of(stream).trim_chars(filler_spec.filler).size <= 50
   }
 
-  // A story with no SOH doesn't begin inside another message's header or text.
+  // Its text doesn't end in the middle of a run of digits, which would change a figure.
+  claim if result.content is :story(story) {
+    not (stream[story.text.end - 1].is_digit() and stream[story.text.end].is_digit())
+  }
+
+  // With no SOH, it doesn't begin inside another message's header or text.
   claim if result.content is :story(story) and story.lost.has(:soh) {
     ends_outside_message(stream[..start])
   }
 
-  // With no EOT and no SOH to show where a story ends, its trailer can't hold part of the next.
-  claim if result.content is :story(story) and story.lost.has(:eot) {
-    stream.get(result.span.end) == soh or is_stamp_at_most(story.trailer.of(stream))
+  // With no ETX, its text ends where a stamp begins.
+  claim if result.content is :story(story) and story.lost.has(:etx) {
+    stamp.starts_stamp(stream[story.text.start..story.trailer.end], story.text.size())
   }
 
-  // A story begins with a standard header, so it has a message number.
-  claim if result.content is :story(_) { opens_with_header(result.span.of(stream)) }
-
-  // A story's fields are those in the bytes before its own STX.
-  claim if result.content is :story(story) {
-    own = stream[(if stream[start] == soh { start + 1 } else { start })..story.text.start - 1]
-    header.opens_with_fields_of(own, story.header)
-      and story.header.word_count == value_of_digits(header.word_count_of(own, story.header), 10)
-      and story.header.information == characters.decode(header.information_of(own, story.header))
-      and story.header.keywords == characters.decode(header.keyword_line(own))
+  // With no EOT, and no SOH to show where it ends, its trailer can't hold part of the next.
+  claim if result.content is :story(story) and story.lost.has(:eot) {
+    stream.get(result.span.end) == soh or is_stamp_at_most(story.trailer.of(stream))
   }
 
   span = Span { start, end: boundaries.piece_end(stream, start) }
@@ -157,6 +156,9 @@ fn piece_at(stream: [u8], start: Size) -> Piece {
   }
 
   story = read_story(stream, span) catch damage { return Piece { span, content: :damaged(damage) } }
+
+  // This step spares the proof a long search.
+  prove without_soh(span.of(stream)) == stream[header_start..span.end]
   Piece { span, content: :story(story) }
 }
 
@@ -172,6 +174,24 @@ pub spec fn without_soh(bytes: [u8]) -> [u8] {
 spec fn is_unbroken_text(stream: [u8], start: Int, end: Int) -> Bool {
   0 < start <= end <= stream.size and stream[start - 1] == stx and every at in start..end {
     stream[at] is not 1..=4 and not shape.is_shaped_like_header(stream, at)
+  }
+}
+
+// A message's own number comes before its header's first space. In the text, an agency's header
+// counts only if it has the message's source.
+spec fn holds_no_agency_header(own_header: [u8], text: [u8], trailer: [u8], source: [u8]) -> Bool {
+  not variations.holds_header(own_header[own_header.find_or_end(' ')..])
+    and not variations.holds_header_from(text, source)
+    and not variations.holds_header(trailer)
+}
+
+// Only filler follows a stamp that counts.
+spec fn ends_at_any_stamp(bytes: [u8], allows_prose: Bool) -> Bool {
+  every start: Int, end: Int {
+    if stamp.is_stamp(bytes, start, end)
+        and not (allows_prose and stamp.is_in_prose(bytes, start)) {
+      filler_spec.is_all_filler(bytes, end, bytes.size)
+    }
   }
 }
 
