@@ -11,7 +11,8 @@ pub data Fields {
   end: Size,  // This is the position just after the word count.
 }
 
-pub fn fields_at(bytes: [u8], at: Size) -> Fields? {
+// `starts_at` calls this for every byte of a feed. Inlined there, it has no record to build.
+pub inline fn fields_at(bytes: [u8], at: Size) -> Fields? {
   number = letters_end(bytes, at, 3)
   if number == at { return none }
 
