@@ -24,12 +24,10 @@
 
 - NUL, SYN and DEL never stand for the space that makes a stamp prose, or for one in a header's shape,
   even in a keyword line.
-- Two CRs with no keywords after them show a blank keyword line, unless the header has optional
-  information that keywords could have run into. Words after two or more CRs are the keywords if the
-  header has an LF anywhere, since the CRs are then one teleprinter's line end.
+- If the first line ends with two or more CRs, the words that come next are the keywords so long as the
+  header has an LF, as a teleprinter's does. With no words and no optional information, the keyword
+  line is blank.
 - A story is never set aside for its word count, which is an estimate, or for a skipped number.
-- An agency's own header is letters and then 2 or more digits, and then, each after a space, one
-  letter or digit, letters, and digits.
 - The format's limits on the optional information and the keyword line aren't enforced.
 - A trailer needn't be a time stamp, and is written out as it came. More than 50 bytes of it, not
   counting filler at its ends, set its story aside.

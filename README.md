@@ -1,18 +1,18 @@
 # wiresplit
 
-Splits a captured IPTC 7901 news feed into stories, each with its priority, category and keywords.
-Where the line dropped control characters, it recovers the stories that it can be sure of, and sets
-the rest aside with their positions. It can also list the messages to ask the agency for again.
+wiresplit is a command for wire editors. It splits a captured news agency feed in the IPTC 7901 format
+into stories, each with its priority, category and keywords.
 
-## Running it
+A noisy line drops the control characters that mark where a story starts and ends. wiresplit recovers
+the stories that it can be sure of. It sets the rest aside as damaged *fragments*, so that you don't
+publish a mixture of two stories. It can also list the messages to ask the agency for again.
 
-Build it with `stet release -o out/wiresplit`.
+## Splitting a feed
 
-    out/wiresplit [--json] [--damaged | --missing] [FILE]
+Build the command, and give it the file that you captured. This example makes a small feed, in which
+the first story was cut off and the second lost the character that ends its text (ETX):
 
-It reads standard input if FILE is missing or `-`, and holds the whole feed in memory. Here the
-first story was cut off, and the second lost its ETX:
-
+    $ stet release -o out/wiresplit
     $ printf '\001byn0177 4 spo 80\r\nTennis\r\n\002Graf won the' > feed
     $ printf '\001byn0178 2 pol 3\r\nBonn-Budget\r\n\002The budget passed.\r\n071045 GMT jan 91\004' >> feed
     $ out/wiresplit feed
@@ -27,23 +27,46 @@ first story was cut off, and the second lost its ETX:
 
         The budget passed.
 
-Stories go to standard output, and a line about each fragment goes to standard error. Offsets count
-bytes from 0. `Lost` names the control characters that a story was recovered without.
+Stories go to standard output, and a line about each fragment goes to standard error. An offset is a
+position in the feed, in bytes from 0. `Lost` names the control characters that a story was recovered
+without. If you give no file, or `-`, the command reads standard input.
+
+There are three options:
 
 - `--damaged` writes the fragments in place of the stories, so that you can read them.
-- `--missing` writes the messages to ask for again in place of the stories (see below). It can't be
-  used with `--damaged`.
-- `--json` writes one object on each line. A story has `offset`, `length`, `source`, `number`,
-  `priority`, `category`, `keywords`, `word_count`, `information`, `trailer`, `lost` and `text`. A
-  fragment has `offset`, `length`, `damage` and `content`.
+- `--missing` writes the messages to ask for again in place of the stories. It can't be used with
+  `--damaged`.
+- `--json` writes any of these for another program to read, with one object on each line.
 
-It exits with 0 if nothing was set aside, 1 if something was, 2 for a wrong option or a feed that
-can't be read, and 3 if standard output couldn't be written. If its reader goes away, as with
-`| head`, it ends quietly with 141. If standard error can't be written, the code is the same, and
-`--damaged` gives the positions that were lost. With `--missing`, 1 means that something is listed or
-that a fragment has no number, so a feed whose fragments were all replaced exits with 0.
+For the feed above, there's one message to ask for:
+
+    $ out/wiresplit --missing feed
+    wiresplit: set aside byn0177 4 spo 80 (offset 0, 40 bytes): nothing confirms where its text ends
+    byn0177 (round 1): damaged, priority 4, spo, offset 0
+
+The command exits with 0 if nothing was set aside, and with 1 if something was.
+
+## How far you can trust it
+
+It's proved, for every feed, that a story is one unbroken run of it with no second standard header,
+that its fields come from its own header, and that every byte is accounted for. It's also proved that
+an intact story comes through whatever damage surrounds it, unless it holds what looks like another
+message or has unusual line ends. That damaged stories are recovered, and that everything is written
+out in order, is only tested. The last section has the full lists.
+
+The command can only judge the bytes that arrived, so keep these in mind:
+
+- An intact story is set aside if it has what looks like a header or a time stamp in the wrong place,
+  as in "Flight MH370 8 Mar 2014". A resend will be set aside too, so read it with `--damaged`.
+- Two stories can still be joined, as when the line drops everything from the middle of one to the
+  middle of the next.
+- `--missing` can overlook a loss, for example when the agency starts its numbers again at midnight.
+
+The rest of this page has the exact rules, and then all of the known limits.
 
 ## What it reads
+
+A message has four *framing* characters, SOH, STX, ETX and EOT, around its header, text and trailer:
 
     SOH  byn0178 2 pol 195 optional information  CR LF
          keywords  CR LF
@@ -53,21 +76,23 @@ that a fragment has no number, so a feed whose fragments were all replaced exits
 
 The header has a source (1 to 3 letters), a message number (3 or 4 digits), a priority (1 to 6,
 where 1 is the most urgent), a category (1 to 3 letters) and a word count (1 to 4 digits). The
-keyword line may be blank. The trailer's time stamp, or just its zone, may be missing. After the
-header's first line, NUL, SYN and DEL count as white space, so they're only kept inside the keywords.
+keyword line may be blank. The trailer's time stamp, or just its zone, may be missing.
 
-Left out: agency variations, such as other priority codes, other field sizes, and extra or missing
-header lines (such messages are set aside, but see Limits); the meanings of category codes;
-splitting the keyword line, since agencies separate keywords differently; typesetting codes; and
-character sets other than UTF-8 and Latin-1.
+A header's line may end with CR, LF or CR LF. A story is set aside if its first line lost all of its
+line end, or if it has words on a third. White space alone isn't optional information. After the first
+line, NUL, SYN and DEL count as white space, so they're only kept inside the keywords.
+
+The command leaves out agency variations, such as other priority codes, other field sizes, and extra
+or missing header lines. Such messages are set aside, but see Limits. It doesn't explain category
+codes, act on typesetting codes, or split the keyword line, which agencies separate differently.
 
 ### Characters
 
 Each field, text and fragment is read by itself, in every output. A *stray* byte is one that belongs
-to no valid UTF-8 character. With none, it's UTF-8. If it has more valid characters of two or more
-bytes than it has stray bytes, it's read as UTF-8, with each stray byte as Latin-1. So
+to no valid UTF-8 character. A text with none is read as UTF-8. So is one that has more valid
+characters of two or more bytes than it has stray bytes, with each stray byte as Latin-1. For example,
 `Z\303\274rich, Gen\303\250ve, caf\303` gives "Zürich, Genève, cafÃ". Otherwise, also in a tie, all
-of it is Latin-1.
+of it is read as Latin-1.
 
 ### What's passed over
 
@@ -99,65 +124,25 @@ the middle of a line. Then each piece is judged:
 |-|-|
 | EOT | its ETX is followed by a trailer and the next SOH, or by no more than a time stamp |
 | ETX | its text ends with a time stamp that has no digit just before it, and then comes EOT or the next SOH |
-| SOH | its header comes first in the feed, or follows EOT, ETX, or ETX and a time stamp |
+| SOH | its header comes first in the feed, or follows EOT, ETX, or ETX and a time stamp that ends within 50 bytes after that ETX |
 | STX | never, since its first line of text could be taken for its keywords |
 
 So if ETX, EOT and SOH are all lost between two stories, both are set aside.
 
-A story is also set aside if it holds a header with an agency's own priority code or field sizes,
-such as `a002 u pol 4`. In its header or its trailer, that shape always counts. In its text, it counts
-just when the letters before the number end with the story's own source, in the same case. So "CAC40
-a perdu 2%" is prose in a story from `afp`.
+The shape of a standard header sets a story aside if it's in that story's header or text. If it's in
+the trailer, the feed is cut there, and what's before the cut is judged as any story that lost its EOT.
+A message number alone, as in "corrects byn0178", does no harm.
 
-So is a story that goes on after a time stamp in its header or its text, unless the stamp is prose.
-It's prose if the story has its ETX, a space stands just before the stamp, and more than filler stands
-before that on its line, as in "Embargo until 071200 GMT jan 91". A line begins after SOH, STX, CR or
-LF. Every other stamp counts.
+A story is also set aside if it holds an *agency's header*, such as `a002 u pol 4`. That's letters and
+2 or more digits, and then, each after a space, one letter or digit, letters, and digits. In the
+story's header or its trailer, that shape always counts. In its text, it counts just when the letters
+before the number end with the story's own source, in the same case. So "CAC40 a perdu 2%" is prose in
+a story from `afp`.
 
-### Limits
-
-Some damage leaves, byte for byte, a well-formed message. So these are set aside even if intact:
-
-- A story with the shape of a standard header, wherever it stands, even by chance, as in "MH370 3 Mar
-  2014". A message number alone, as in "corrects byn0178", does no harm.
-- One with the shape of an agency's header where it counts, even by chance, as with "l'A320 a fait
-  12 vols" in a story from `A`.
-- One that goes on after a stamp that counts, even by chance, as in "1250000 Jan 2026".
-
-So is a gap whose routing has a header's shape by chance, as in `ZCZC WLA123 p bonn 12`.
-
-A story that lost its ETX is set aside if its text really ended with a digit, as in
-`2-1071045 GMT jan 91`, since that can't be told from a figure such as "3120000 May 26".
-
-A teleprinter's story, whose lines end with CR CR LF, is set aside if it has keywords and its header
-lost every LF. Words after two CRs are then taken for a third line.
-
-And these aren't noticed:
-
-- What's left of a message after a `ZCZC` is passed over as routing if it has none of its four framing
-  characters, and its header is garbled or was cut off before its word count.
-- Two stories can be joined where four framing characters in a row are lost, the first story has no
-  stamp that counts, and the second header is garbled, or is an agency's own with another source. A
-  header that varies beyond the shape in NOTES.md is as good as garbled.
-- If EOT, SOH, STX and ETX are lost, a very short story with a garbled header can end up in the
-  trailer before it.
-- A story that lost its SOH has a wrong source if the capture began inside it, or if a stray letter
-  or a separator came just before it, as in `jan 91 ZZa002`. The source that was read is the one that
-  an agency's header in its text is compared with.
-- A dropout that removes a run of bytes, from inside one story to inside a later one, leaves a
-  well-formed message.
-- A header with an extra line that also loses a line break is read as two lines, with wrong keywords.
-  So is one with a blank keyword line and an LF only after its third line, as in `\r\rBy Jane Doe\r\n`.
-- Any byte before the STX other than white space, NUL, SYN or DEL counts as a word, even another control
-  character. If the first line lost its line break, that byte is written as the keywords.
-- If a text ends with a time stamp of its own, has no trailer and lost its ETX, that stamp is written
-  as the trailer, unless a digit stands just before it. So "Exports 120000 May 26" becomes "Exports ",
-  and "Exports 3.120000 May 26" becomes "Exports 3.".
-- UTF-8 with at least as many stray bytes as characters of two or more bytes has all of those garbled,
-  as in "ZÃ¼rich cafÃ". Rare Latin-1 is read as UTF-8, if it's valid as that or meets the rule by
-  chance, as with "É" before a no-break space and no other accent.
-- Keywords of 1 to 3 digits are read as part of the word count if they ran into it, and a teleprinter's
-  CR CR LF follows, even after spaces.
+A story that goes on after a time stamp in its header or its text is set aside too, unless the stamp is
+prose. It's prose if the story has its ETX, a space stands just before the stamp, and more than filler
+stands before that on its line, as in "Embargo until 071200 GMT jan 91". A line begins after SOH, STX,
+CR or LF. Every other stamp counts.
 
 ## What to ask for again
 
@@ -167,9 +152,6 @@ standard error, even one that was replaced.
     byn0179-byn0181 (round 1): not seen
     byn0182 (round 1): damaged, priority 1, pol, offset 412
     byn0002 (round 2): not seen
-
-With `--json`, a line has `source`, `round`, `first`, `last` and `status`, which is `not_seen` or
-`damaged`. A damaged one also has `priority`, `category` and `offset`.
 
 Every story has a number. A fragment has one just if it begins with SOH and the shape of a standard
 header, with any digit as its priority. Numbers with the same source, in the same case, and the same
@@ -193,6 +175,84 @@ replaced, and the line describes the first of those. It's **not seen** if it has
 fragment, and consecutive ones share a line. The list is in order of series, as they first appear,
 then of round, and then of number.
 
+## JSON and exit codes
+
+With `--json`, a story has `offset`, `length`, `source`, `number`, `priority`, `category`, `keywords`,
+`word_count`, `information`, `trailer`, `lost` and `text`. A fragment has `offset`, `length`, `damage`
+and `content`. A line of `--missing` has `source`, `round`, `first`, `last` and `status`, which is
+`not_seen` or `damaged`. A damaged one also has `priority`, `category` and `offset`.
+
+| The exit code is | if |
+|-|-|
+| 0 | nothing was set aside, or with `--missing`, nothing is listed and every fragment has a number |
+| 1 | something was set aside, or with `--missing`, something is listed or a fragment has no number |
+| 2 | an option is wrong, or the feed can't be read |
+| 3 | standard output couldn't be written |
+| 141 | the output's reader went away, as with `head`, and the command ended quietly |
+
+If standard error can't be written, the code is the same, and `--damaged` gives the lost positions.
+
+## Limits
+
+The command holds the whole feed in memory. Of the captures of 100 MB that were tried, the slowest took
+25 seconds, mostly to report 9 million fragments. The most memory was about 1.3 GB, to write one text
+of control characters in JSON.
+
+### What's set aside needlessly
+
+Some damage leaves, byte for byte, a well-formed message. So a story is set aside, even if it's intact
+and the likeness is by chance, in these three cases:
+
+- It has the shape of a standard header, as in "MH370 3 Mar 2014". If that's in its trailer, what's
+  before it may still be recovered, as a story that lost its EOT.
+- It has the shape of an agency's header where that counts, as with the keywords "U21 A team 2", or
+  "l'A320 a fait 12 vols" in a story from `A`.
+- It goes on after a stamp that counts, as in "1250000 Jan 2026" or "Sent (071200 GMT jan 27) today".
+
+These are set aside too, and reported:
+
+- A gap is set aside if its routing has a header's shape by chance, as in `ZCZC WLA123 p bonn 12` or
+  `ZCZC WLA123 7 Jan 2027`. A carrier that always has that form causes reports for every message.
+- Less is recovered on a carrier's feed. A story that lost its SOH after `ZCZC` is set aside. So is one
+  that lost its EOT, if it's the last and `NNNN` follows, or if the signals take its trailer over 50
+  bytes.
+- A story that lost its ETX is set aside if its text really ended with a digit, as in
+  `2-1071045 GMT jan 91`, since that can't be told from a figure such as "3120000 May 26".
+- A story with keywords is set aside if its header's lines end with LF and then CR, or if they end with
+  a teleprinter's CR CR LF and lost every LF. The keywords are then taken for a third line.
+- A story with optional information and no keywords is set aside if its header's lines end with a lone
+  CR, since keywords could have run into the information.
+
+### What isn't noticed
+
+In these cases the output can be wrong with no report:
+
+- What's left of a message after a `ZCZC` is passed over as routing if it has none of its four framing
+  characters, and its header is garbled or was cut off before its word count.
+- Two stories can be joined where four framing characters in a row are lost, the first story has no
+  stamp that counts, and the second header is garbled, or is an agency's own with another source. A
+  header that varies beyond the shape of an agency's is as good as garbled.
+- If EOT, SOH, STX and ETX are lost, a very short story with a garbled header can end up in the
+  trailer before it.
+- A story that lost its SOH has a wrong source if the capture began inside it, or if a stray letter
+  or a separator came just before it, as in `jan 91 ZZa002`. The source that was read is the one that
+  an agency's header in its text is compared with.
+- A dropout that removes a run of bytes, from inside one story to inside a later one, leaves a
+  well-formed message, so the two are written as one.
+- A header with an extra line that also loses a line break is read as two lines, with wrong keywords.
+  So is one with a blank keyword line and an LF only after its third line, as in `\r\rBy Jane Doe\r\n`.
+- Any byte before the STX other than white space, NUL, SYN or DEL counts as a word, even another control
+  character. If the first line lost its line break, that byte is written as the keywords.
+- If a text ends with a time stamp of its own, has no trailer and lost its ETX, that stamp is written
+  as the trailer, unless a digit stands just before it. So "Exports 120000 May 26" becomes "Exports ",
+  and "Exports 3.120000 May 26" becomes "Exports 3.".
+- UTF-8 with at least as many stray bytes as characters of two or more bytes has all of those garbled,
+  as in "ZÃ¼rich cafÃ". Rare Latin-1 is read as UTF-8, if it's valid as that or meets the rule by
+  chance, as with "É" before a no-break space and no other accent.
+- Other character sets are misread. The listing shows Windows-1252's euro sign and quotes as U+FFFD.
+- Keywords of 1 to 3 digits are read as part of the word count if they ran into it, and a teleprinter's
+  CR CR LF follows, even after spaces.
+
 ### Where the list is wrong
 
 The numbers can't always settle what was sent. The list misses a loss in these cases:
@@ -209,7 +269,9 @@ The numbers can't always settle what was sent. The list misses a loss in these c
   whose number arrived the day before.
 - A resend from an earlier round doesn't meet rule 2, and so stands in for the newest round's message
   with that number.
-- Another message has the lost one's number, since the agency used it twice or a digit was garbled.
+- A late resend begins a false round, as in 300, 005, 301, and so hides the loss of the next day's 005.
+- Another message has the lost one's number, since the agency used it twice, as for two parts of a
+  story, or a digit was garbled.
 
 And it asks for too much in these:
 
@@ -221,15 +283,14 @@ And it asks for too much in these:
 - An agency restarts at midnight from 980 or more (or 9980), restarts above 1, skips numbers, or
   sends this feed only some of them.
 - A resend has another priority or category than its fragment, or the fragment's were garbled.
-- A story has a wrong source (see Limits), or lost a digit, so its own series lacks it.
+- A story has a wrong source (see above), or lost a digit, so its own series lacks it.
 
 ## What's proved, and what's tested
 
 The proofs are about the bytes that arrived, and can't tell what was sent. So all that's under Limits
-and "Where the list is wrong" can still happen, including two stories that are joined, a message that's
-taken for routing, and a loss that isn't listed.
+can still happen.
 
-Proved of how any feed is split into pieces:
+This is proved of how any feed is split into pieces:
 
 - **A story has no sign of a second message.** It's one unbroken run of the feed. It has SOH, STX, ETX
   and EOT once each and in their places, apart from those marked as lost. It holds no second header of
@@ -238,10 +299,11 @@ Proved of how any feed is split into pieces:
   or the story's end if the ETX was lost. Its trailer has at most 50 bytes, apart from filler at its
   ends.
 - **No run of digits is cut.** A story's text never ends between two digits.
-- **Confirmed edges.** A story with no SOH begins only where the table above says. One with no EOT is
-  followed by an SOH, or has no more than a time stamp for its trailer.
+- **Confirmed edges.** Apart from filler, a story with no SOH comes first in the feed, or follows EOT,
+  ETX, or ETX and a time stamp. One with no EOT is followed by an SOH, or has no more than a time stamp
+  for its trailer.
 - **Intact stories come through,** with all their fields and text, whatever surrounds them, apart from
-  the three kinds that Limits says are set aside. Intact means all four control characters, a trailer
+  the first three cases under Limits. Intact means all four control characters, a trailer
   of up to 50 bytes, and a header as described above, whose lines end with CR, LF or CR LF, with
   any filler before its STX. If the keyword line is blank or has only filler, the line before it has to
   end with LF or CR LF. A lone CR will do there only if there's no optional information, which white
@@ -256,7 +318,7 @@ Proved of how any feed is split into pieces:
   signals whatever surrounds it, unless it has a framing character or the shape of a standard or an
   agency's header. Nothing else is taken for signals.
 
-Proved of the entry that's made for one story or fragment:
+This is proved of the entry that's made for one story or fragment:
 
 - **Entries are whole.** A JSON line has the position, and all of a story's header fields, trailer and
   text, or all of a fragment. The listing leaves out no character of those, other than spaces and line
@@ -264,7 +326,7 @@ Proved of the entry that's made for one story or fragment:
 - **Characters are read by the rule above.** Valid UTF-8 is unchanged. In anything else, each byte is
   either kept in its UTF-8 character or read as Latin-1, as that rule says, so none is dropped.
 
-Proved of each step of `--missing`:
+This is proved of each step of `--missing`:
 
 - **Numbers and rounds.** Every story has a number, and a fragment has one just as described above.
   Its source, number, priority and category are those that it opens with. Adding it puts it in its own
@@ -274,37 +336,27 @@ Proved of each step of `--missing`:
   no number twice. A damaged number comes with its first such fragment. A run that wasn't seen has no
   story or fragment in it, and is as long as it can be.
 
-Proved of the whole command:
+This is proved of the whole command:
 
 - **No crash.** It never panics, from reading its options to writing its output, though it can run out
   of memory. Finding each piece and formatting its entry always end.
 
-Only tested:
+These things are only tested:
 
-- That the command writes each entry out, in order and in full, and reports each fragment on standard
-  error and no signals, that nothing in a feed can pose as an entry, and the exit codes.
-- The listing's layout and how it shows other characters, and the lost marks and the reason for damage
-  in either output.
-- That the damaged stories in the table are recovered, that one that lost its ETX has all its text,
-  and that EOT or SOH has to follow its stamp.
-- That `--missing` adds every piece and writes every round's list, the order of the series and rounds,
-  and the list's lines in either output.
-- That a story is set aside if its keywords ran into its first line, or if its header has words on a
-  third line, so that it isn't written with the wrong keywords.
-- That a gap with only filler is passed over.
-- That messages with agency variations are set aside.
-- That awkward feeds don't make the command slow.
+- The command writes each entry out, in order and in full, reports each fragment and no signals on
+  standard error, and gives the exit codes above. Nothing in a feed can pose as an entry.
+- The listing has its layout and shows other characters safely, and both outputs have the lost marks
+  and the reason for damage.
+- The damaged stories in the table are recovered. One that lost its ETX has all its text, and needs EOT
+  or SOH after its stamp. One that lost its SOH after a stamp needs that to end within 50 bytes of the
+  ETX.
+- `--missing` adds every piece, and writes every round's list in the order and the form given above.
+- A story is set aside if its keywords ran into its first line, if its header has words on a third
+  line, or if it has an agency's variation.
+- A gap with only filler is passed over.
+- Awkward feeds don't make the command slow.
 
-The tests compare the splitter with a model of a noisy line, which also sends blank keyword lines,
-nine agency variations, a carrier's signals, and prose that has a stamp or a header's shape. They try
-all 65,536 ways for two neighboring stories to lose their framing and header line breaks, and end a
-capture at each byte of a message. They draw headers line by line, with four kinds of line end and with
-filler in every place, and texts from whole and broken UTF-8 characters. They run the built command
-on a noisy feed of 20,000 stories, on a carrier's day of 2,610, on megabytes of routing, on a text with
-a million stray bytes, and on a story and a fragment whose information, keywords and text are each
-over 2 MB.
-
-They also compare `--missing` with a slow model, and run it on a week's noisy feed and on captures of
-about 100 MB with a million rounds, with 280,000 series, and with over a million fragments of one
-number. Each of those takes seconds. The slowest capture that was tried by hand, 9 million fragments
-of 11 bytes, took 25 seconds, mostly to report them. None took more than about 650 MB of memory.
+The tests compare the splitter with a model of a noisy line, and try all 65,536 ways for two
+neighboring stories to lose their framing and header line breaks. They compare `--missing` with a slow
+model. The scripts in test/ run the built command on large and awkward feeds, of up to about 100 MB. To
+check it all, run `stet prove --thorough` and then `stet test --thorough --scripts`.

@@ -187,7 +187,7 @@ spec fn has_two_lines(bytes: [u8], at: Layout) -> Bool {
     and is_line(bytes, at.keywords, at.keywords_end, at.lines_end)
     and (every i in at.lines_end..bytes.size { wordless.has(bytes[i]) })
     and (if at.information < at.information_end { bytes[at.information] == ' ' })
-    // A lone CR can't always be told from the blank line after it (NOTES.md).
+    // A lone CR can't always be told from the blank line after it (README.md, Limits).
     and (bytes[at.keywords - 1] == '\n'
       or (any i in at.keywords..at.keywords_end { not wordless.has(bytes[i]) })
       or (bytes[at.keywords_end] == '\r'
