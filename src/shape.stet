@@ -103,3 +103,10 @@ pub spec fn are_digits(bytes: [u8], at: Int, count: Int) -> Bool {
 }
 
 pub spec fn has_space_at(bytes: [u8], at: Int) -> Bool { 0 <= at < bytes.size and bytes[at] == ' ' }
+
+// The shape has no STX in it, so it's still there if the bytes are cut anywhere after one.
+pub proof fn ends_before_stx(bytes: [u8], at: Int, stx_at: Int, end: Int) {
+  require 0 <= at <= stx_at < end <= bytes.size and bytes[stx_at] == 0x02
+  require is_shaped_like_header(bytes, at)
+  claim is_shaped_like_header(bytes[at..end], 0)
+}

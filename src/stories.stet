@@ -157,7 +157,8 @@ fn piece_at(stream: [u8], start: Size) -> Piece {
 
   story = read_story(stream, span) catch damage { return Piece { span, content: :damaged(damage) } }
 
-  // This step spares the proof a long search.
+  // These steps spare the proof a long search.
+  proof shape.ends_before_stx(stream, header_start, story.text.start - 1, span.end)
   prove without_soh(span.of(stream)) == stream[header_start..span.end]
   Piece { span, content: :story(story) }
 }
