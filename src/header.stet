@@ -35,6 +35,13 @@ pub fn parse(bytes: [u8]) -> Header? {
     not keyword_line(bytes).has('\r') and not keyword_line(bytes).has('\n')
   }
 
+  // This step spares the proof a long search.
+  prove every at: Layout {
+    if has_layout(bytes, at) { has_readable_lines(bytes, at) }
+  } by {
+    if has_layout(bytes, at) { well_formed_lines_are_read(bytes, at) }
+  }
+
   line_end = try bytes.find_in(line_ends)
   first_line = bytes[..line_end]
   fields = try shape.fields_at(first_line, 0)
@@ -199,4 +206,23 @@ spec fn is_line(bytes: [u8], start: Int, end: Int, next: Int) -> Bool {
   0 <= start <= end < next <= bytes.size
     and (every i in start..end { bytes[i] is not '\r' | '\n' })
     and bytes[end..next] is ['\r'] | ['\n'] | ['\r', '\n']
+}
+
+// What `parse` finds in each line of a header with this layout. This is only for a step of its
+// proof, so it may call the code. No slice in the code is longer than 1 << 48.
+spec fn has_readable_lines(bytes: [u8], at: Layout) -> Bool {
+  require has_layout(bytes, at) and bytes.size <= 1 << 48
+
+  has_information = not bytes[at.information..at.information_end].trim().is_empty()
+  bytes.find_in(line_ends) == at.information_end
+    and shape.fields_at(bytes[..at.information_end], 0) is some(fields)
+    and fields.end == at.information
+    and 1 <= fields.priority <= 6
+    and fields.word_count.parse_digits(10) is not none
+    and second_line(bytes[at.information_end..], has_information) is not none
+}
+
+proof fn well_formed_lines_are_read(bytes: [u8], at: Layout) {
+  require has_layout(bytes, at) and bytes.size <= 1 << 48
+  claim has_readable_lines(bytes, at)
 }
